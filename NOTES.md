@@ -1,0 +1,15 @@
+# Notes
+
+## Open questions
+- **What does the step limit count?** SPEC.md doesn't say. Here it counts generations of the pattern, and not the search's own work: with a limit of N, a cycle is reported exactly when preperiod + period <= N. There's no limit unless one is given.
+- **Is a pattern that has only moved a repeat?** Here it isn't, since SPEC.md says "cell for cell". A glider repeats when it has gone around the torus and is back where it began.
+- **Who are a cell's neighbors on a grid of height 1 or 2?** There the row above is also the row below. Each of the eight directions is counted, so one cell can count more than once, as if the grid tiled the plane.
+
+## Rules that must always hold
+1. Shifting a row by one column carries the edge cell around to the other side. No live cell is lost or created.
+2. Each generation follows from the one before by my rule, in every cell, with all four edges wrapped.
+3. If I'm told preperiod p and period q, generation p equals generation p + q cell for cell, and no pair with a smaller p or a smaller q does.
+4. If I'm told that no repeat was found, all the generations up to my limit really are different.
+5. The generation and the populations that are printed are the ones that I'd get by taking every step.
+6. However I spell a rule, it prints back in one form, and two rules with the same birth and survival sets are the same rule.
+7. My pattern is run as I wrote it, or else refused. It's never cropped or folded to fit.
