@@ -1,0 +1,67 @@
+// A row of 128 cells, kept as one word. Bit n is column n, counted from the left.
+import u128 { U128 }
+
+pub const width = 128
+
+pub type Row = U128
+pub type Column = Int where 0 <= it < width
+
+pub const empty: Row = u128.zero
+
+pub inline fn is_alive(row: Row, column: Column) -> Bool {
+  half = if column < 64 { row.low } else { row.high }
+  (half >> (column % 64)) & 1 == 1
+}
+
+pub fn with_live_cell(row: Row, column: Column) -> Row {
+  claim every other in 0..width {
+    is_alive(result, other) == (other == column or is_alive(row, other))
+  }
+
+  row.bit_or(U128 { low: 1 }.shl(column))
+}
+
+pub inline fn population(row: Row) -> Int { row.count_ones() }
+
+// Moves every cell one column to the right, and the last cell around to the first column.
+pub inline fn shifted_right(row: Row) -> Row {
+  claim every column in 0..width {
+    is_alive(result, (column + 1) % width) == is_alive(row, column)
+  }
+
+  claim population(result) == population(row)
+
+  row.shl(1).bit_or(row.shr(width - 1))
+}
+
+// Moves every cell one column to the left, and the first cell around to the last column.
+pub inline fn shifted_left(row: Row) -> Row {
+  claim every column in 0..width {
+    is_alive(result, column) == is_alive(row, (column + 1) % width)
+  }
+
+  claim population(result) == population(row)
+
+  row.shr(1).bit_or(row.shl(width - 1))
+}
+
+// A shift loses nothing, since the other one brings the row back.
+pub proof fn shifts_undo_each_other(row: Row) {
+  claim shifted_left(shifted_right(row)) == row
+  claim shifted_right(shifted_left(row)) == row
+}
+
+// Draws the row with O for a live cell and a dot for a dead one.
+pub fn draw(row: Row) -> Text {
+  claim result.size == width
+  claim every column in 0..width {
+    result[column] == if is_alive(row, column) { 'O' } else { '.' }
+  }
+
+  var line = ""
+  for column in 0..width {
+    line.push(if is_alive(row, column) { 'O' } else { '.' })
+  }
+
+  line
+}
