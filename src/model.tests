@@ -1,0 +1,54 @@
+// A slow, plain automaton for the tests to compare with. It works a cell at a time, on pictures that
+// have a line of dots and O's for each row, and it calls none of the program's code.
+import random
+import u128
+
+pub type Picture = List<Text>
+
+pub fn next(birth: [Bool], survival: [Bool], picture: Picture) -> Picture {
+  List.filled_by(picture.size, y => {
+    var line = ""
+    for x in 0..128 {
+      counts = if picture[y][x] == 'O' { survival } else { birth }
+      line.push(if counts[neighbors(picture, y, x)] { 'O' } else { '.' })
+    }
+
+    line
+  })
+}
+
+fn neighbors(picture: Picture, y: Int, x: Int) -> Int {
+  var count = 0
+  for down in -1..=1 {
+    line = picture[(y + down).floor_mod(picture.size)]
+    for right in -1..=1 {
+      if (down != 0 or right != 0) and line[(x + right).floor_mod(128)] == 'O' { count += 1 }
+    }
+  }
+
+  count
+}
+
+// Random cells, which repeat across the grid after `tile_width` columns.
+pub fn soup(seed: u32, height: Int, tile_width: Int) -> Picture {
+  var rng = random.new(seed), picture = List<Text>()
+  for _ in 0..height {
+    var tile = ""
+    for _ in 0..tile_width { tile.push(if rng.below(2) == 0 { 'O' } else { '.' }) }
+    picture.push(tile.repeat(128 / tile_width))
+  }
+
+  picture
+}
+
+pub fn grid_of(picture: Picture) -> List<u128.U128> { picture.map(line => word_of(line)) }
+
+fn word_of(line: Str) -> u128.U128 {
+  var low: u64 = 0, high: u64 = 0
+  for x in 0..64 {
+    if line[x] == 'O' { low |= u64(1) << x }
+    if line[x + 64] == 'O' { high |= u64(1) << x }
+  }
+
+  u128.U128 { high, low }
+}
