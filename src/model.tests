@@ -1,5 +1,5 @@
-// A slow, plain automaton for the tests to compare with. It works a cell at a time, on pictures that
-// have a line of dots and O's for each row, and it calls none of the program's code.
+// A slow, plain automaton for the tests to compare with. It works a cell at a time, on pictures
+// that have a line of dots and O's for each row, and it calls none of the program's code.
 import random
 import u128
 
@@ -34,7 +34,10 @@ pub fn soup(seed: u32, height: Int, tile_width: Int) -> Picture {
   var rng = random.new(seed), picture = List<Text>()
   for _ in 0..height {
     var tile = ""
-    for _ in 0..tile_width { tile.push(if rng.below(2) == 0 { 'O' } else { '.' }) }
+    for _ in 0..tile_width {
+      tile.push(if rng.below(2) == 0 { 'O' } else { '.' })
+    }
+
     picture.push(tile.repeat(128 / tile_width))
   }
 
