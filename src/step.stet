@@ -26,6 +26,8 @@ pub spec fn fate(rule: Rule, is_alive: Bool, neighbors: Int) -> Bool {
 
 // The grid one step later. `follows_the_rule` says what that means for each cell.
 pub spec fn evolved(rule: Rule, grid: [Row]) -> [Row] {
+  opaque
+
   claim result.size == grid.size
 
   range_list(0, grid.size).map(

@@ -10,6 +10,11 @@ pub spec fn generation(rule: Rule, start: [Row], n: Int) -> [Row] {
   if n <= 0 { start } else { step.evolved(rule, generation(rule, start, n - 1)) }
 }
 
+pub proof fn steps_add_up(rule: Rule, start: [Row], a: Int, b: Int) {
+  require a >= 0, b >= 0
+  claim generation(rule, generation(rule, start, a), b) == generation(rule, start, a + b)
+}
+
 // Each step writes to `spare` and swaps it with `grid`, so that it allocates nothing.
 pub type World { pub readonly rule: Rule, pub readonly grid: List<Row>, spare: List<Row> }
   where grid.size > 0, spare.size == grid.size
@@ -35,5 +40,9 @@ pub fn World.step(edit self) {
 pub fn World.advance(edit self, steps: Steps) {
   claim @rule == old @rule and @grid == (old self).after(steps)
 
-  for _ in 0..steps { @step() }
+  for done in 0..steps {
+    invariant @rule == old @rule and @grid == (old self).after(done)
+
+    @step()
+  }
 }
