@@ -38,18 +38,6 @@ test "an empty grid flashes under a rule with B0" {
   expect pair(world_of("B0/S8", ".", 1), 9) == (1, 1)
 }
 
-// Keeps every generation, and stops at the first one that it has seen before.
-fn plain_pair(rule: Rule, start: model.Picture, limit: Int) -> (Int, Int)? {
-  var seen = List<model.Picture>(), picture = start
-  for age in 0..=limit {
-    if seen.find(picture) is some(earlier) { return (earlier, age - earlier) }
-    seen.push(picture)
-    picture = model.next(rule.birth, rule.survival, picture)
-  }
-
-  none
-}
-
 type SmallHeight = Int where 1 <= it <= 3
 type SmallLimit = Int where 0 <= it <= 40
 type TileBits = Int where 1 <= it <= 3
@@ -63,5 +51,7 @@ test "the search matches one that keeps every generation" (
   limit: SmallLimit,
 ) {
   picture = model.soup(seed, height, 1 << tile_bits)
-  expect pair(World.new(rule, model.grid_of(picture)), limit) == plain_pair(rule, picture, limit)
+  expected = model.find(rule.birth, rule.survival, picture, limit)
+  expect pair(World.new(rule, model.grid_of(picture)), limit)
+    == expected.map(cycle => (cycle.preperiod, cycle.lap.size))
 }

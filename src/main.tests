@@ -1,5 +1,6 @@
 // These tests run the real main on a simulated machine.
 import server/scenarios { CommandResult, run_command }
+import ./model
 
 const glider: Str = ".O.\n..O\nOOO\n"
 
@@ -49,5 +50,51 @@ test "bad input is refused with a reason" with scenarios {
       == refusal("line 3: the pattern is taller than the grid; raise --height")
     expect run_command("show B3/S23 glider -H 0").stderr.contains("has to be at least 1")
     expect run_command("show B3/S23 glider -H 5 -g -1").stderr.contains("can't be negative")
+  })
+}
+
+test "find prints the cycle, with populations from its first generation" with scenarios {
+  with_tool(() => {
+    expect run_command("find s23b3 - -H 8", input: "OO\nO\n...O\n..OO") == CommandResult {
+      stdout: "rule: B3/S23\ngrid: 128x8\npreperiod: 0\nperiod: 2\npopulation: 6 8\n",
+    }
+
+    // This grows into a traffic light, which is four blinkers.
+    expect run_command("find B3/S23 - -H 16", input: "OOO\n.O.") == CommandResult {
+      stdout: "rule: B3/S23\ngrid: 128x16\npreperiod: 9\nperiod: 2\npopulation: 12 12\n",
+    }
+  })
+}
+
+test "find says when it reaches the limit" with scenarios {
+  with_tool(() => {
+    expect run_command("find B3/S23 glider -H 8 --max-steps 511") == CommandResult {
+      exit_code: 1,
+      stdout: "rule: B3/S23\ngrid: 128x8\nno repeat found within 511 steps\n",
+    }
+
+    expect run_command("find B3/S23 glider -H 8 --max-steps 512").stdout.contains("period: 512\n")
+  })
+}
+
+type SmallHeight = Int where 1 <= it <= 3
+
+fn plain_report(rule: rules.Rule, start: model.Picture, limit: Int) -> Text {
+  heading = "rule: {rule.canonical()}\ngrid: 128x{start.size}\n"
+  cycle = model.find(rule.birth, rule.survival, start, limit)
+    else return "{heading}no repeat found within {limit} steps\n"
+
+  populations = cycle.lap.map(picture => "{picture.join("").count("O")}").join(" ")
+  "{heading}preperiod: {cycle.preperiod}\nperiod: {cycle.lap.size}\npopulation: {populations}\n"
+}
+
+test "find's report matches the model's" (rule: rules.Rule, seed: u32, height: SmallHeight)
+    with scenarios {
+  picture = model.soup(seed, height, 4)
+  with_tool(() => {
+    expect run_command(
+      "find {rule.canonical()} - -H {height} -n 20",
+      input: picture.join("\n"),
+    ).stdout == plain_report(rule, picture, 20)
   })
 }

@@ -29,6 +29,21 @@ fn neighbors(picture: Picture, y: Int, x: Int) -> Int {
   count
 }
 
+// `lap` has each generation of the cycle, in order.
+pub data Cycle { preperiod: Int, lap: List<Picture> }
+
+// Keeps every generation, and stops at the first one that it has seen before.
+pub fn find(birth: [Bool], survival: [Bool], start: Picture, limit: Int) -> Cycle? {
+  var seen = List<Picture>(), picture = start
+  for _ in 0..=limit {
+    if seen.find(picture) is some(preperiod) { return Cycle { preperiod, lap: seen[preperiod..] } }
+    seen.push(picture)
+    picture = next(birth, survival, picture)
+  }
+
+  none
+}
+
 // Random cells, which repeat across the grid after `tile_width` columns.
 pub fn soup(seed: u32, height: Int, tile_width: Int) -> Picture {
   var rng = random.new(seed), picture = List<Text>()

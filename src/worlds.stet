@@ -46,3 +46,5 @@ pub fn World.advance(edit self, steps: Steps) {
     @step()
   }
 }
+
+pub fn World.population(self) -> Int { @grid.sum(row => rows.population(row)) }
