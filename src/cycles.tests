@@ -55,3 +55,17 @@ test "the search matches one that keeps every generation" (
   expect pair(World.new(rule, model.grid_of(picture)), limit)
     == expected.map(cycle => (cycle.preperiod, cycle.lap.size))
 }
+
+test "skipping laps ends where taking every step does" (
+  rule: Rule,
+  seed: u32,
+  height: SmallHeight,
+  tile_bits: TileBits,
+  steps: SmallLimit,
+) {
+  var picture = model.soup(seed, height, 1 << tile_bits)
+  var world = World.new(rule, model.grid_of(picture))
+  _ = fast_forward(edit world, steps)
+  for _ in 0..steps { picture = model.next(rule.birth, rule.survival, picture) }
+  expect world.grid == model.grid_of(picture)
+}

@@ -77,7 +77,7 @@ fn print_populations(take entry: World, period: cycles.Period) {
 // Prints a picture that can be read back as a pattern.
 fn show(take start: World, generation: Steps) {
   var world = start
-  world.advance(generation)
+  _ = cycles.fast_forward(edit world, generation)
   Console.print(
     "!{world.rule.canonical()}, generation {generation}, population {world.population()}"
   )

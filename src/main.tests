@@ -98,3 +98,16 @@ test "find's report matches the model's" (rule: rules.Rule, seed: u32, height: S
     ).stdout == plain_report(rule, picture, 20)
   })
 }
+
+test "show reaches a far generation by skipping laps" with scenarios {
+  with_tool(() => {
+    // The glider's period here is 2,560, which divides 10^18.
+    expect run_command("show B3/S23 glider -H 5 -g 1000000000000000004")
+      == shown("B3/S23, generation 1000000000000000004, population 5", [
+        "", "", "..O", "...O", ".OOO",
+      ])
+
+    expect run_command("show B3/S23 - -H 5 -g 9223372036854775807", input: "OOO")
+      == shown("B3/S23, generation 9223372036854775807, population 3", ["", ".O", ".O", ".O", ""])
+  })
+}
