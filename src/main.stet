@@ -9,7 +9,7 @@ import ./worlds { Steps, World }
 
 // Runs a cellular automaton on a torus that's 128 columns wide.
 // RULE is in birth/survival notation, such as B3/S23.
-// PATTERN is a file with a picture of dots and O's, or - for standard input.
+// PATTERN is a file with RLE or a picture of dots and O's, or - for standard input.
 // The exit code is 1 if `find` reaches its limit, and 2 for bad input.
 type Command =
   // find the preperiod, the period and the populations

@@ -8,6 +8,10 @@ pub table Problem | message: LogLine {
   too_wide        | "the pattern is wider than 128 columns"
   too_tall        | "the pattern is taller than the grid; raise --height"
   bad_picture     | "a picture has only . for a dead cell, and O or * for a live one"
+  bad_header      | "an RLE header looks like x = 3, y = 2"
+  bad_run         | "RLE has only b, o, $ and !, and a picture starts with ., O, * or !"
+  bad_count       | "a run's count has to be from 1 to 2^56, and be followed by b, o or $"
+  no_end          | "the RLE pattern has no ! at its end, so it may have been cut short"
 }
 
 pub data BadPattern { problem: Problem, line_number: Int? = none }
@@ -22,10 +26,14 @@ BadPattern is Shown {
   }
 }
 
+// The first symbol tells a picture from RLE, since neither can start as the other does.
 pub fn parse(text: Str, height: Height) -> List<Row> {
   claim if succeeds { result.size == height }
 
-  read_picture(text, height).centered()
+  first = text.trim_prefix("\u{feff}").trim_start().get(0)
+  is_picture = first is none | some('.' | 'O' | '*' | '!')
+  canvas = if is_picture { read_picture(text, height) } else { read_rle(text, height) }
+  canvas.centered()
 }
 
 // The box of cells that a pattern has written so far, whether alive or dead.
@@ -73,4 +81,84 @@ fn read_picture_row(edit canvas: Canvas, y: Int, line: Str) {
     if symbol is not '.' | 'O' | '*' { fail Problem.bad_picture }
     canvas.put(y, x, symbol != '.')
   }
+}
+
+// Reads the run-length format, which has comments that start with a #, an optional header, and runs
+// such as 3o$2bo. Whatever follows the closing ! is a comment too.
+fn read_rle(text: Str, grid_height: Height) -> Canvas {
+  var reader = RleReader { canvas: Canvas { grid_height } }
+  for index, line in text.lines() {
+    reader.read_line(line.trim()) catch problem {
+      fail BadPattern { problem, line_number: index + 1 }
+    }
+
+    if reader.stage is :ended { return reader.canvas }
+  }
+
+  fail BadPattern { problem: :no_end }
+}
+
+type Stage = before_header | in_runs | ended
+
+// `count` has the digits so far of the next run, which a line break may split.
+type RleReader {
+  canvas: Canvas,
+  stage: Stage = :before_header,
+  y: Size = 0,
+  x: Int = 0,
+  count: Size? = none,
+}
+
+fn RleReader.read_line(edit self, line: Str) {
+  if line.is_empty() or line.starts_with("#") { return }
+  is_header = @stage is :before_header and line.starts_with("x")
+  @stage = :in_runs
+  if is_header {
+    (width, height) = header_size(line) else fail Problem.bad_header
+    @canvas.grow_to(width, height)
+    return
+  }
+
+  for symbol in line.bytes {
+    @read_symbol(symbol)
+    if @stage is :ended { return }
+  }
+}
+
+// The header's rule is passed over, since a survey runs one pattern under many rules.
+fn header_size(line: Str) -> (Size, Size)? {
+  [x, y, ..] = line.split(',').list() else return none
+  (try header_field(x, "x"), try header_field(y, "y"))
+}
+
+fn header_field(field: Str, name: Str) -> Size? {
+  (key, value) = field.cut('=')
+  if key.trim() != name { return none }
+  Size.of(try (try value).trim().parse_digits(10))
+}
+
+fn RleReader.read_symbol(edit self, symbol: u8) {
+  match symbol {
+    '0'..='9' =>
+      @count = Size.of(10 * (@count else 0) + Int(symbol - '0')) else fail Problem.bad_count
+    'b' | 'o' => for _ in 0..@take_count() {
+      @canvas.put(@y, @x, symbol == 'o')
+      @x += 1
+    }
+    '$' => {
+      count = @take_count()
+      @y = Size.of(@y + count) else fail Problem.too_tall
+      @x = 0
+    }
+    '!' | ' ' | '\t' if @count is not none => fail Problem.bad_count
+    '!' => @stage = :ended
+    ' ' | '\t' => {}
+    else => fail Problem.bad_run
+  }
+}
+
+fn RleReader.take_count(edit self) -> Size {
+  count = @count.take() else 1
+  if count == 0 { fail Problem.bad_count }
+  count
 }

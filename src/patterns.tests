@@ -48,3 +48,61 @@ test "a picture with other symbols, or with no cells, is refused" {
   expect failure_of(".O.\n" + each("###", " O", "O0", "é"), 9) == refusal(:bad_picture, 2)
   expect failure_of(each("", " \n\n", "!only a comment\n"), 9) == refusal(:no_rows, none)
 }
+
+test "RLE gives the same grid as a picture" {
+  text = each(
+    "bo$2bo$3o!",
+    "#N Glider\r\n\r\nx = 3, y = 3, rule = B36/S23:T8,8\r\nbob$2b\r\no$3o$! 9o\r\nmore words",
+    "\u{feff}x=0,y=0\n 1b o $\n#C between runs\nbbo$ooo!",
+  )
+  expect parse(text, 3) == parse(".O.\n..O\nOOO", 3)
+}
+
+test "a count may skip rows, and be split by a line break" {
+  expect parse("1\n2o2$o!", 3) == parse("OOOOOOOOOOOO\n\nO", 3)
+}
+
+test "the header's box is what gets centered" {
+  expect picture_of("x = 128, y = 3\no!", 3) == [row_with(0, "O"), blank, blank]
+  expect picture_of("x = 0, y = 0\n!", 1) == [blank]
+}
+
+test "a grid reads back from its runs" (seed: u32, height: SmallHeight) {
+  picture = model.soup(seed, height, 128)
+  lines = picture.map(line => {
+    line.bytes
+      .chunks_by(cell => cell)
+      .map(run => "{run.size}{if run[0] == 'O' { "o" } else { "b" }}")
+      .join("")
+  })
+
+  expect parse(lines.join("$\n") + "!", height) == model.grid_of(picture)
+}
+
+test "RLE that doesn't fit is refused, however large its numbers are" {
+  expect failure_of(each("129o!", "128bo!", "x = 129, y = 1\no!", "72057594037927936o!"), 4)
+    == refusal(:too_wide, 1)
+  expect failure_of(each("4$o!", "x = 1, y = 5\no!", "$72057594037927936$o!"), 4)
+    == refusal(:too_tall, 1)
+}
+
+test "damaged RLE is refused" {
+  expect failure_of(each("x = 3\no!", "x = -1, y = 1\no!", "x = 1, z = 1\no!"), 4)
+    == refusal(:bad_header, 1)
+  expect failure_of("o$\n" + each("2A!", "x = 1, y = 1\no!", ".O"), 4) == refusal(:bad_run, 2)
+  expect failure_of(each("0o!", "o2!", "1 2o!", "99999999999999999999o!"), 4)
+    == refusal(:bad_count, 1)
+  expect failure_of(each("bo$2bo$3o", "###\n#.#"), 4) == refusal(:no_end, none)
+}
+
+test "a damaged pattern is read or refused, and never panics" (
+  position: u8,
+  byte: u8?,
+  is_rle: Bool,
+) {
+  var bytes = copy (if is_rle { "#C a\nx = 12, y = 3\n12o2$\nbo!" } else { "!a\n.O\n\n*O" }).bytes
+  index = Int(position) % bytes.size
+  if byte is some(new) { bytes[index] = new } else { bytes.truncate(index) }
+  grid = parse(bytes.utf8_lossy(), 4) catch _ { return }
+  expect grid.size == 4
+}
