@@ -1,4 +1,6 @@
 // The command line of torus, which finds the cycles of cellular automata.
+must only panic explicitly
+
 import cli
 import io
 import ./cycles

@@ -37,17 +37,20 @@ pub fn parse(text: Str, height: Height) -> List<Row> {
 }
 
 // The box of cells that a pattern has written so far, whether alive or dead.
-type Canvas { grid_height: Height, width: Int = 0, rows: List<Row> = [] }
+type Canvas { grid_height: Height, width: Size = 0, rows: List<Row> = [] }
+  claim @width <= rows.width and @rows.size <= @grid_height
 
 // Makes the box at least this large. It fails before it allocates, if that wouldn't fit the grid.
 fn Canvas.grow_to(edit self, width: Int, height: Int) {
+  claim if succeeds { @width >= width and @rows.size >= height }
+
   if width > rows.width { fail Problem.too_wide }
   if height > @grid_height { fail Problem.too_tall }
   @width = max(@width, width)
   if height > @rows.size { @rows.grow_to(height, rows.empty) }
 }
 
-fn Canvas.put(edit self, y: Int, x: Int, is_alive: Bool) {
+fn Canvas.put(edit self, y: Size, x: Size, is_alive: Bool) {
   @grow_to(x + 1, y + 1)
   if is_alive { @rows[y] = rows.with_live_cell(@rows[y], x) }
 }
@@ -76,7 +79,7 @@ fn read_picture(text: Str, grid_height: Height) -> Canvas {
   canvas
 }
 
-fn read_picture_row(edit canvas: Canvas, y: Int, line: Str) {
+fn read_picture_row(edit canvas: Canvas, y: Size, line: Str) {
   for x, symbol in line.bytes {
     if symbol is not '.' | 'O' | '*' { fail Problem.bad_picture }
     canvas.put(y, x, symbol != '.')
@@ -105,7 +108,7 @@ type RleReader {
   canvas: Canvas,
   stage: Stage = :before_header,
   y: Size = 0,
-  x: Int = 0,
+  x: Size = 0,
   count: Size? = none,
 }
 
