@@ -12,7 +12,7 @@ import ./worlds { Steps, World }
 // Runs a cellular automaton on a torus that's 128 columns wide.
 // RULE is in birth/survival notation, such as B3/S23.
 // PATTERN is a file with RLE or a picture of dots and O's, or - for standard input.
-// The exit code is 1 if `find` reaches its limit, and 2 for bad input.
+// The exit code is 1 if `find` reaches its limit, 2 for bad input, and 3 if output is lost.
 type Command =
   // find the preperiod, the period and the populations
   | find(rule: Text, pattern: cli.FileOrDash, Find)
@@ -47,17 +47,26 @@ fn load(rule_text: Str, pattern: cli.FileOrDash, height: Height) -> World {
   World.new(rule, patterns.parse(text, height))
 }
 
+type OutputLost { cause: io.Error }
+
+// All output goes through here, so that losing it is never mistaken for an answer or for bad input.
+fn write(fill: fn(fn([u8]) fails io.Error) fails io.Error) {
+  io.with_stdout(fill) catch cause { fail OutputLost { cause } }
+}
+
+fn print(line: Str) { write(add => add("{line}\n")) }
+
 // Returns whether there was a cycle to report.
 fn find(start: World, limit: Steps) -> Bool {
-  Console.print("rule: {start.rule.canonical()}")
-  Console.print("grid: {rows.width}x{start.grid.size}")
+  print("rule: {start.rule.canonical()}")
+  print("grid: {rows.width}x{start.grid.size}")
   cycle = cycles.find(start, limit) else {
-    Console.print("no repeat found within {limit.with_noun("step", "steps")}")
+    print("no repeat found by generation {limit}")
     return false
   }
 
-  Console.print("preperiod: {cycle.preperiod}")
-  Console.print("period: {cycle.period}")
+  print("preperiod: {cycle.preperiod}")
+  print("period: {cycle.period}")
   print_populations(cycle.entry, cycle.period)
   true
 }
@@ -65,7 +74,7 @@ fn find(start: World, limit: Steps) -> Bool {
 // A period can run to billions, so each population is printed as it's counted.
 fn print_populations(take entry: World, period: cycles.Period) {
   var world = entry
-  io.with_stdout(add => {
+  write(add => {
     add("population:")
     for _ in 0..period {
       add(" {world.population()}")
@@ -80,10 +89,8 @@ fn print_populations(take entry: World, period: cycles.Period) {
 fn show(take start: World, generation: Steps) {
   var world = start
   _ = cycles.fast_forward(edit world, generation)
-  Console.print(
-    "!{world.rule.canonical()}, generation {generation}, population {world.population()}"
-  )
-  for row in world.grid { Console.print(rows.draw(row)) }
+  print("!{world.rule.canonical()}, generation {generation}, population {world.population()}")
+  write(add => for row in world.grid { add("{rows.draw(row)}\n") })
 }
 
 fn run(command: Command) -> u8 {
@@ -94,7 +101,7 @@ fn run(command: Command) -> u8 {
       if not find(load(rule, pattern, options.height), limit) { return 1 }
     }
     :show(rule, pattern, options) => show(load(rule, pattern, options.height), options.generation)
-    :rule(text) => Console.print(rules.parse(text).canonical())
+    :rule(text) => print(rules.parse(text).canonical())
   }
 
   0
@@ -102,5 +109,12 @@ fn run(command: Command) -> u8 {
 
 fn main() -> u8 {
   command = cli.read<Command>("torus") catch e { return cli.report(e) }
-  run(command) catch e { io.report(2, "torus: {e}") }
+  run(command) catch e {
+    match e {
+      OutputLost(lost) => io.report(3, "torus: {lost.cause}")
+      io.Error(reason) => io.report(2, "torus: {reason}")
+      rules.BadRule(reason) => io.report(2, "torus: {reason}")
+      patterns.BadPattern(reason) => io.report(2, "torus: {reason}")
+    }
+  }
 }

@@ -70,7 +70,7 @@ test "find says when it reaches the limit" with scenarios {
   with_tool(() => {
     expect run_command("find B3/S23 glider -H 8 --max-steps 511") == CommandResult {
       exit_code: 1,
-      stdout: "rule: B3/S23\ngrid: 128x8\nno repeat found within 511 steps\n",
+      stdout: "rule: B3/S23\ngrid: 128x8\nno repeat found by generation 511\n",
     }
 
     expect run_command("find B3/S23 glider -H 8 --max-steps 512").stdout.contains("period: 512\n")
@@ -82,7 +82,7 @@ type SmallHeight = Int where 1 <= it <= 3
 fn plain_report(rule: rules.Rule, start: model.Picture, limit: Int) -> Text {
   heading = "rule: {rule.canonical()}\ngrid: 128x{start.size}\n"
   cycle = model.find(rule.birth, rule.survival, start, limit)
-    else return "{heading}no repeat found within {limit} steps\n"
+    else return "{heading}no repeat found by generation {limit}\n"
 
   populations = cycle.lap.map(picture => "{picture.join("").count("O")}").join(" ")
   "{heading}preperiod: {cycle.preperiod}\nperiod: {cycle.lap.size}\npopulation: {populations}\n"
