@@ -56,6 +56,8 @@ pub fn find(start: World, limit: Steps) -> Cycle? {
   for preperiod in 0..limit - period + 1 {
     invariant behind.rule == rule and behind.grid == start.after(preperiod)
     invariant ahead.rule == rule and ahead.grid == start.after(preperiod + period)
+
+    // This is why the preperiod is the smallest.
     invariant every p in 0..preperiod { not repeats(rule, start.grid, p, period) }
 
     if behind.grid == ahead.grid { return Cycle { preperiod, period, entry: behind } }
@@ -142,7 +144,6 @@ fn run_until_return(edit world: World, limit: Steps) -> Period? {
   mark = copy world.grid
   for done in 0..limit {
     invariant world.rule == rule and world.grid == generation(rule, start, done)
-    invariant every q in 1..=done { not repeats(rule, start, 0, q) }
 
     world.step()
     if world.grid == mark { return done + 1 }

@@ -50,6 +50,12 @@ pub proof fn follows_the_rule(rule: Rule, grid: [Row], y: Int, x: Column) {
   prove y.floor_mod(grid.size) == y
   prove (y + 1).floor_mod(grid.size) == down
   tally_is_right(grid[up], grid[y], grid[down], x)
+
+  // The adders count the neighbors, and `next_row` looks that count up in the rule.
+  prove count_neighbors(grid[up], grid[y], grid[down]).at(x) == live_neighbors(grid, y, x)
+  prove evolved(rule, grid)[y] == next_row(rule, grid[up], grid[y], grid[down]) by {
+    unfold evolved(rule, grid)
+  }
 }
 
 // Overwrites `next` with the grid one step later.

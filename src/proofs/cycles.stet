@@ -15,9 +15,6 @@ proof fn seen_from(rule: Rule, start: [Row], n: Int) {
 proof fn repeat_lasts(rule: Rule, start: [Row], p: Int, q: Int, later: Int) {
   require repeats(rule, start, p, q), later >= p
   claim repeats(rule, start, later, q)
-
-  worlds.steps_add_up(rule, start, p, later - p)
-  worlds.steps_add_up(rule, start, p + q, later - p)
 }
 
 // There's only one cycle, so a gap that repeats anywhere repeats at every generation on it.
@@ -27,8 +24,10 @@ proof fn repeat_is_shared(rule: Rule, start: [Row], n: Int, lap: Int, p: Int, q:
   claim repeats(rule, start, n, q)
 
   if n >= p {
+    // A repeat holds from its start on.
     repeat_lasts(rule, start, p, q, n)
   } else {
+    // Move n forward a lap at a time, until it passes p.
     repeat_lasts(rule, start, n, lap, n + lap)
     repeat_lasts(rule, start, n, lap, n + q)
     repeat_is_shared(rule, start, n + lap, lap, p, q)
@@ -50,7 +49,6 @@ proof fn period_lasts(rule: Rule, start: [Row], n: Int, period: Period, later: I
   require has_period(rule, start, n, period), later >= n
   claim has_period(rule, start, later, period)
 
-  repeat_lasts(rule, start, n, period, later)
   prove every q in 1..period { not repeats(rule, start, later, q) } by {
     repeat_is_shared(rule, start, n, period, later, q)
   }
@@ -64,6 +62,5 @@ proof fn laps_change_nothing(rule: Rule, start: [Row], p: Int, q: Int, steps: In
   if steps >= q {
     repeat_lasts(rule, start, p, q, p + steps - q)
     laps_change_nothing(rule, start, p, q, steps - q)
-    prove (steps - q) % q == steps % q
   }
 }
