@@ -13,3 +13,12 @@
 5. The generation and the populations that are printed are the ones that I'd get by taking every step.
 6. However I spell a rule, it prints back in one form, and two rules with the same birth and survival sets are the same rule.
 7. My pattern is run as I wrote it, or else refused. It's never cropped or folded to fit.
+
+## Other rules
+- A rule has a B half and an S half, in either order and either case, with or without the slash. Digits may repeat, and a half may have none. The bare form 23/3 is refused, since programs disagree on which half comes first.
+- Rules with B0 run as written, so an empty grid fills.
+- `--height` is required. Only memory limits it, and a generation or a step limit may be up to 2^63 - 1.
+- A pattern that starts with `.`, `O`, `*` or `!` is a picture, and any other is RLE.
+- In a picture, a line that starts with `!` is a comment, a short line ends in dead cells, and a blank line is a dead row unless no cells follow it. A picture with no cells at all is refused.
+- RLE needs its closing `!`, but no header. It has only two states, `b` and `o`.
+- What's centered is the box of all the cells that a pattern writes, dead ones included, enlarged to an RLE header's size. That box has to fit the grid. An odd spare row or column goes below or to the right.

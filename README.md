@@ -1,3 +1,52 @@
 # torus
 
-Finds the cycles of cellular automata on a torus that's 128 columns wide.
+Runs a cellular automaton on a grid that's 128 columns wide and wraps on every edge, and finds exactly when it repeats.
+
+Build it with `stet release -o out/torus`.
+
+## Using it
+`find` reports the steps before the cycle begins, the period, and the population of each generation in one lap, starting at the preperiod. Here a T of four cells grows into four blinkers.
+
+    $ printf 'OOO\n.O.\n' > t.cells
+    $ out/torus find B3/S23 t.cells --height 16
+    rule: B3/S23
+    grid: 128x16
+    preperiod: 9
+    period: 2
+    population: 12 12
+
+A chaotic rule may not repeat in your lifetime, so give a survey `--max-steps N`. A cycle is then reported just when preperiod + period is at most N.
+
+    $ echo 'bo$2bo$3o!' | out/torus find B3/S23 - --height 8 --max-steps 500
+    rule: B3/S23
+    grid: 128x8
+    no repeat found by generation 500
+
+`show` prints a generation, as a picture that can be read back. Once it meets a cycle it skips whole laps, so this takes no time.
+
+    $ out/torus show B3/S23 t.cells --height 16 --generation 1000000000000000000
+
+`rule` prints a rule in its canonical form.
+
+    $ out/torus rule s32b63
+    B36/S23
+
+A pattern is a file, or `-` for standard input. It's either RLE or a plaintext picture, with `.` for a dead cell and `O` or `*` for a live one. It's put in the middle of the grid. The rule on the command line is the one that runs, whatever an RLE header says.
+
+The exit code is 0 for an answer, 1 if `find` reached its limit, 2 for bad input, 3 if output was lost, and 102 if the grid needs more memory than the system will give.
+
+A 128x128 grid takes about a million steps a second. The search runs the pattern a few times over in place of storing its history, so its memory doesn't grow with the period.
+
+## What's proved
+These hold for every rule, grid and height.
+- Shifting a row moves each cell one column, carries the edge cell around, and keeps the number of live cells.
+- A step gives each cell the state that the rule gives it from its eight neighbors, with all four edges wrapped.
+- If the search finds preperiod p and period q, generation p equals generation p + q, and no pair with a smaller p or a smaller q does.
+- The search always ends, and finds nothing just when all the generations up to the limit are different.
+- Skipping laps gives the same grid as taking every step.
+- A rule's canonical form reads back as that rule, so different rules never print alike. A rule is stored as just its two sets, so those with the same sets are the same rule.
+
+## What's only tested
+- Reading a pattern, centering it, and refusing one that's damaged or doesn't fit.
+- Which spellings of a rule are accepted, and the order of the digits in the canonical form.
+- Counting populations, the command line, the printed reports and the exit codes. `find`'s whole report is compared with a cell-by-cell model that keeps every generation.
