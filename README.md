@@ -42,7 +42,7 @@ These hold for every rule, grid and height.
 - Shifting a row moves each cell one column, carries the edge cell around, and keeps the number of live cells.
 - A step gives each cell the state that the rule gives it from its eight neighbors, with all four edges wrapped.
 - If the search finds preperiod p and period q, generation p equals generation p + q, and no pair with a smaller p or a smaller q does.
-- The search always ends, and finds nothing just when all the generations up to the limit are different.
+- Given a step limit, the search ends, and it finds nothing just when all the generations up to the limit are different.
 - Skipping laps gives the same grid as taking every step.
 - A rule's canonical form reads back as that rule, so different rules never print alike. A rule is stored as just its two sets, so those with the same sets are the same rule.
 
