@@ -4,6 +4,7 @@
 - **What does the step limit count?** SPEC.md doesn't say. Here it counts generations of the pattern, and not the search's own work: with a limit of N, a cycle is reported exactly when preperiod + period <= N. There's no limit unless one is given.
 - **Is a pattern that has only moved a repeat?** Here it isn't, since SPEC.md says "cell for cell". A glider repeats when it has gone around the torus and is back where it began.
 - **Who are a cell's neighbors on a grid of height 1 or 2?** There the row above is also the row below. Each of the eight directions is counted, so one cell can count more than once, as if the grid tiled the plane.
+- **Where does an RLE header's rule end?** It isn't run, and other programs write rules in many ways, so any one word is taken for a rule. The word is refused if it may have cells joined to it: if it has a `$` or a `!`, ends in `b`, or ends in an `o` that only digits and `b`s follow. A count that's joined to it can't be told from the rule's own digits, so `rule = B3/S232` and then `o!` is one cell.
 
 ## Rules that must always hold
 1. Shifting a row by one column carries the edge cell around to the other side. No live cell is lost or created.
@@ -20,5 +21,6 @@
 - `--height` is required. Only memory limits it, and a generation or a step limit may be up to 2^63 - 1.
 - A pattern that starts with `.`, `O`, `*` or `!` is a picture, and any other is RLE.
 - In a picture, a line that starts with `!` is a comment, a short line ends in dead cells, and a blank line is a dead row unless no cells follow it. A picture with no cells at all is refused.
-- RLE needs its closing `!`, but no header. It has only two states, `b` and `o`.
+- RLE needs its closing `!`, but no header. It has only two states, `b` and `o`. Whatever follows the `!` is a comment.
+- An RLE header has its line to itself, and has `x`, `y`, an optional `rule` and nothing else.
 - What's centered is the box of all the cells that a pattern writes, dead ones included, enlarged to an RLE header's size. That box has to fit the grid. An odd spare row or column goes below or to the right.

@@ -53,6 +53,15 @@ test "bad input is refused with a reason" with scenarios {
   })
 }
 
+test "a pattern whose first cells share the header's line isn't run without them" with scenarios {
+  with_tool(() => {
+    expect run_command("find B3/S23 - -H 8", input: "x = 3, y = 3, rule = B3/S23 bo$2bo$\n3o!")
+      == refusal(
+        "line 1: an RLE header ends with its size or its rule, and the cells start on the next line"
+      )
+  })
+}
+
 test "find prints the cycle, with populations from its first generation" with scenarios {
   with_tool(() => {
     expect run_command("find s23b3 - -H 8", input: "OO\nO\n...O\n..OO") == CommandResult {

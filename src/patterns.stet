@@ -9,6 +9,7 @@ pub table Problem | message: LogLine {
   too_tall        | "the pattern is taller than the grid; raise --height"
   bad_picture     | "a picture has only . for a dead cell, and O or * for a live one"
   bad_header      | "an RLE header looks like x = 3, y = 2"
+  after_header    | "an RLE header ends with its size or its rule, and the cells start on the next line"
   bad_run         | "RLE has only b, o, $ and !, and a picture starts with ., O, * or !"
   bad_count       | "a run's count has to be from 1 to 2^56, and be followed by b, o or $"
   no_end          | "the RLE pattern has no ! at its end, so it may have been cut short"
@@ -117,7 +118,7 @@ fn RleReader.read_line(edit self, line: Str) {
   is_header = @stage is :before_header and line.starts_with("x")
   @stage = :in_runs
   if is_header {
-    (width, height) = header_size(line) else fail Problem.bad_header
+    (width, height) = read_header(line)
     @canvas.grow_to(width, height)
     return
   }
@@ -128,16 +129,39 @@ fn RleReader.read_line(edit self, line: Str) {
   }
 }
 
-// The header's rule is passed over, since a survey runs one pattern under many rules.
-fn header_size(line: Str) -> (Size, Size)? {
-  [x, y, ..] = line.split(',').list() else return none
-  (try header_field(x, "x"), try header_field(y, "y"))
+// Returns the width and the height. The rule isn't used, since a survey runs one pattern under many
+// rules.
+fn read_header(line: Str) -> (Size, Size) {
+  (x, some(after_x)) = line.cut(',') else fail Problem.bad_header
+  (y, after_y) = after_x.cut(',')
+  width = header_number(x, "x") else fail Problem.bad_header
+  height = header_number(y, "y") else fail Problem.bad_header
+  if after_y is some(rest) and not rest.is_empty() {
+    rule = header_field(rest, "rule") else fail Problem.after_header
+    if may_hide_cells(rule) { fail Problem.after_header }
+  }
+
+  (width, height)
 }
 
-fn header_field(field: Str, name: Str) -> Size? {
+fn header_field(field: Str, name: Str) -> Str? {
   (key, value) = field.cut('=')
   if key.trim() != name { return none }
-  Size.of(try (try value).trim().parse_digits(10))
+  (try value).trim()
+}
+
+fn header_number(field: Str, name: Str) -> Size? {
+  Size.of(try (try header_field(field, name)).parse_digits(10))
+}
+
+const counts_and_dead_cells = ascii_set("0123456789b")
+
+// Other programs have many notations and names for a rule, so any word will do, unless it looks as
+// if a lost line break has joined runs to it.
+fn may_hide_cells(rule: Str) -> Bool {
+  rule.bytes.any(byte => byte <= ' ' or byte is '$' | '!')
+    or rule.ends_with("b")
+    or rule.trim_end_chars(counts_and_dead_cells).ends_with("o")
 }
 
 fn RleReader.read_symbol(edit self, symbol: u8) {

@@ -95,6 +95,41 @@ test "damaged RLE is refused" {
   expect failure_of(each("bo$2bo$3o", "###\n#.#"), 4) == refusal(:no_end, none)
 }
 
+test "cells on the header's line are refused, and not passed over" {
+  rest = each(
+    "rule = B3/S23 bo$2bo$",
+    "rule = B3/S23\tbo",
+    "rule = B3/S23 2",
+    "rule = B3/S23bo$2bo$",
+    "rule = B3/S23bo",
+    "rule = B3/S23b",
+    "rule = B3/S23ob2",
+    "rule = B3/S23,o",
+    "rule = Life3o!",
+    "rule = o",
+    "bo$2bo$",
+    "3",
+    "o = 3",
+  )
+  expect failure_of("x = 3, y = 3, {rest}\n3o!", 9) == refusal(:after_header, 1)
+  expect failure_of("x = 3, y = 3 bo$2bo$\n3o!", 9) == refusal(:bad_header, 1)
+}
+
+test "a header may have a rule in another program's notation" {
+  rest = each(
+    "",
+    ",",
+    ", rule =",
+    ",rule=s23/b3",
+    ", rule = 23/3",
+    ", rule = B2-a/S12",
+    ", rule = LifeHistory",
+    ", rule = B3/S23:T128,64 \t",
+    ", rule = R5,C0,M1,S34..58,B34..45,NM",
+  )
+  expect parse("x = 3, y = 3{rest}\nbo$2bo$3o!", 3) == parse(".O.\n..O\nOOO", 3)
+}
+
 test "a damaged pattern is read or refused, and never panics" (
   position: u8,
   byte: u8?,
