@@ -20,6 +20,7 @@
 - Rules with B0 run as written, so an empty grid fills.
 - `--height` is required. Only memory limits it, and a generation or a step limit may be up to 2^63 - 1.
 - A pattern that starts with `.`, `O`, `*` or `!` is a picture, and any other is RLE.
+- A pattern's lines end with LF or CR LF. A comment line with a lone CR inside it is refused, since cells may follow that.
 - In a picture, a line that starts with `!` is a comment, a short line ends in dead cells, and a blank line is a dead row unless no cells follow it. A picture with no cells at all is refused.
 - RLE needs its closing `!`, but no header. It has only two states, `b` and `o`. Whatever follows the `!` is a comment.
 - An RLE header has its line to itself, and has `x`, `y`, an optional `rule` and nothing else.

@@ -7,6 +7,7 @@ pub table Problem | message: LogLine {
   no_rows         | "the pattern is blank; for an empty grid, write one dot"
   too_wide        | "the pattern is wider than 128 columns"
   too_tall        | "the pattern is taller than the grid; raise --height"
+  bad_line_end    | "a line has to end with LF or CR LF, and not with CR alone"
   bad_picture     | "a picture has only . for a dead cell, and O or * for a live one"
   bad_header      | "an RLE header looks like x = 3, y = 2"
   after_header    | "an RLE header ends with its size or its rule, and the cells start on the next line"
@@ -64,16 +65,25 @@ fn Canvas.centered(self) -> List<Row> {
   grid
 }
 
+// An editor may show a lone CR as a line break, and then the cells after it would be lost unseen.
+fn check_comment(line: Str) {
+  if line.has('\r') { fail Problem.bad_line_end }
+}
+
 // Reads the plaintext format, which has a line for each row, and comments that start with a !.
 fn read_picture(text: Str, grid_height: Height) -> Canvas {
   var canvas = Canvas { grid_height }, y = 0
   for index, line in text.lines() {
-    if line.starts_with("!") { continue }
-    read_picture_row(edit canvas, y, line.trim_end()) catch problem {
+    {
+      if line.starts_with("!") {
+        check_comment(line.trim_end())
+      } else {
+        read_picture_row(edit canvas, y, line.trim_end())
+        y += 1
+      }
+    } catch problem {
       fail BadPattern { problem, line_number: index + 1 }
     }
-
-    y += 1
   }
 
   if canvas.rows.is_empty() { fail BadPattern { problem: :no_rows } }
@@ -114,7 +124,8 @@ type RleReader {
 }
 
 fn RleReader.read_line(edit self, line: Str) {
-  if line.is_empty() or line.starts_with("#") { return }
+  if line.is_empty() { return }
+  if line.starts_with("#") { return check_comment(line) }
   is_header = @stage is :before_header and line.starts_with("x")
   @stage = :in_runs
   if is_header {

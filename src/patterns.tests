@@ -130,6 +130,12 @@ test "a header may have a rule in another program's notation" {
   expect parse("x = 3, y = 3{rest}\nbo$2bo$3o!", 3) == parse(".O.\n..O\nOOO", 3)
 }
 
+test "a comment that ends with a lone CR doesn't swallow the next row" {
+  expect failure_of(each("#N Glider\rbo$\n2bo$3o!", "!Glider\r.O.\n..O\nOOO"), 9)
+    == refusal(:bad_line_end, 1)
+  expect parse(each("#N Dot\r\r\no!", "!Dot\r\r\nO", "o! a\rdot"), 1) == parse("O", 1)
+}
+
 test "a damaged pattern is read or refused, and never panics" (
   position: u8,
   byte: u8?,
