@@ -44,9 +44,10 @@ These hold for every rule, grid and height.
 - If the search finds preperiod p and period q, generation p equals generation p + q, and no pair with a smaller p or a smaller q does.
 - Given a step limit, the search ends, and it finds nothing just when all the generations up to the limit are different.
 - Skipping laps gives the same grid as taking every step.
+- A rule is accepted just when it's a B half and an S half with digits from 0 to 8, in either order and either case, with or without the slash. Its sets are then exactly the digits that were written.
+- The canonical form is `B`, the birth counts in rising order, `/S`, and the survival counts in rising order, each count once.
 - A rule's canonical form reads back as that rule, so different rules never print alike. A rule is stored as just its two sets, so those with the same sets are the same rule.
 
 ## What's only tested
 - Reading a pattern, centering it, and refusing one that's damaged or doesn't fit.
-- Which spellings of a rule are accepted, and the order of the digits in the canonical form.
 - Counting populations, the command line, the printed reports and the exit codes. `find`'s whole report is compared with a cell-by-cell model that keeps every generation.

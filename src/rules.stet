@@ -13,9 +13,19 @@ BadRule is Shown {
 }
 
 // The canonical form: capital letters, B first, a slash, and each set's digits in rising order.
-pub fn Rule.canonical(self) -> Text { "B{digits_of(@birth)}/S{digits_of(@survival)}" }
+pub fn Rule.canonical(self) -> Text {
+  claim result.bytes == "B".bytes + rising_digits(@birth) + "/S".bytes + rising_digits(@survival)
+
+  "B{digits_of(@birth)}/S{digits_of(@survival)}"
+}
+
+pub spec fn rising_digits(counts: Counts) -> [u8] {
+  range_list(0, 9).filter(n => 0 <= n < 9 and counts[n]).map(n => u8.wrap('0' + n))
+}
 
 fn digits_of(counts: Counts) -> Text {
+  claim result.bytes == rising_digits(counts)
+  claim every i in 1..result.size { result[i - 1] < result[i] }
   claim every byte in result.bytes { '0' <= byte <= '8' }
   claim every n in 0..9 { result.bytes.has(u8('0' + n)) == counts[n] }
 
@@ -27,8 +37,33 @@ fn digits_of(counts: Counts) -> Text {
   digits
 }
 
+// Whether a half is one of `letters` and then digits, which are just those of `counts`.
+spec fn spells_half(half: [u8], letters: Str, counts: Counts) -> Bool {
+  half.size > 0
+    and letters.has(half[0])
+    and (every byte in half[1..] { '0' <= byte <= '8' })
+    and every n in 0..9 { counts[n] == half[1..].has(u8('0' + n)) }
+}
+
+spec fn spells_halves(first: [u8], second: [u8], rule: Rule) -> Bool {
+  spells_half(first, "Bb", rule.birth) and spells_half(second, "Ss", rule.survival)
+    or spells_half(first, "Ss", rule.survival) and spells_half(second, "Bb", rule.birth)
+}
+
+// Whether the text is the rule's two halves, in either order, with or without a slash between them.
+pub spec fn spells(text: [u8], rule: Rule) -> Bool {
+  any at in 0..text.size {
+    spells_halves(text[..at], if text[at] == '/' { text[at + 1..] } else { text[at..] }, rule)
+  }
+}
+
 // Accepts either case, the halves and their digits in any order, and a missing slash.
 pub fn parse(text: Str) -> Rule {
+  claim if succeeds { spells(text.bytes, result) }
+  claim every rule: Rule {
+    if spells(text.bytes, rule) { succeeds and result == rule }
+  }
+
   (first, second) = halves(text.bytes) else fail BadRule {}
   (birth, survival) = match (first.first(), second.first()) {
     (some('B' | 'b'), some('S' | 's')) => (first, second)
@@ -36,7 +71,12 @@ pub fn parse(text: Str) -> Rule {
     else => fail BadRule {}
   }
 
-  Rule { birth: parse_counts(birth[1..]), survival: parse_counts(survival[1..]) }
+  rule = Rule { birth: parse_counts(birth[1..]), survival: parse_counts(survival[1..]) }
+  prove spells_halves(first, second, rule)
+  spec at = first.size
+  prove first == text.bytes[..at]
+    and second == if text[at] == '/' { text.bytes[at + 1..] } else { text.bytes[at..] }
+  rule
 }
 
 // Splits a rule at its slash, or else before its second letter.
