@@ -41,6 +41,7 @@ A 128x128 grid takes about a million steps a second. The search runs the pattern
 These hold for every rule, grid and height.
 - Shifting a row moves each cell one column, carries the edge cell around, and keeps the number of live cells.
 - A step gives each cell the state that the rule gives it from its eight neighbors, with all four edges wrapped.
+- A grid's population is the number of its live cells.
 - If the search finds preperiod p and period q, generation p equals generation p + q, and no pair with a smaller p or a smaller q does.
 - Given a step limit, the search ends, and it finds nothing just when all the generations up to the limit are different.
 - Skipping laps gives the same grid as taking every step.
@@ -50,4 +51,4 @@ These hold for every rule, grid and height.
 
 ## What's only tested
 - Reading a pattern, centering it, and refusing one that's damaged or doesn't fit.
-- Counting populations, the command line, the printed reports and the exit codes. `find`'s whole report is compared with a cell-by-cell model that keeps every generation.
+- The command line, the printed reports and the exit codes. `find`'s whole report is compared with a cell-by-cell model that keeps every generation.

@@ -21,7 +21,38 @@ pub fn with_live_cell(row: Row, column: Column) -> Row {
   row.bit_or(U128 { low: 1 }.shl(column))
 }
 
-pub inline fn population(row: Row) -> Int { row.count_ones() }
+// The number of columns whose cell is alive.
+pub spec fn live_cells(row: Row) -> Int {
+  range_list(0, width).count(column => 0 <= column < width and is_alive(row, column))
+}
+
+pub inline fn population(row: Row) -> Int {
+  claim result == live_cells(row) by { ones_are_live_cells(row) }
+
+  row.count_ones()
+}
+
+proof fn ones_are_live_cells(row: Row) {
+  claim row.count_ones() == live_cells(row)
+
+  ones_are_set_bits(row.low)
+  ones_are_set_bits(row.high)
+  counts_by_halves(row, 64)
+}
+
+proof fn ones_are_set_bits(word: u64) {
+  claim word.count_ones() == range_list(0, 64).count(bit => has_bit(word, bit))
+}
+
+proof fn counts_by_halves(row: Row, n: Int) {
+  require 0 <= n <= 64
+  claim range_list(0, n).count(column => 0 <= column < width and is_alive(row, column))
+    == range_list(0, n).count(bit => has_bit(row.low, bit))
+  claim range_list(64, 64 + n).count(column => 0 <= column < width and is_alive(row, column))
+    == range_list(0, n).count(bit => has_bit(row.high, bit))
+
+  if n > 0 { counts_by_halves(row, n - 1) }
+}
 
 // Moves every cell one column to the right, and the last cell around to the first column.
 pub inline fn shifted_right(row: Row) -> Row {
@@ -29,7 +60,11 @@ pub inline fn shifted_right(row: Row) -> Row {
     is_alive(result, (column + 1) % width) == is_alive(row, column)
   }
 
-  claim population(result) == population(row)
+  claim live_cells(result) == live_cells(row) by {
+    prove result.count_ones() == row.count_ones()
+    ones_are_live_cells(row)
+    ones_are_live_cells(result)
+  }
 
   row.shl(1).bit_or(row.shr(width - 1))
 }
@@ -40,7 +75,11 @@ pub inline fn shifted_left(row: Row) -> Row {
     is_alive(result, column) == is_alive(row, (column + 1) % width)
   }
 
-  claim population(result) == population(row)
+  claim live_cells(result) == live_cells(row) by {
+    prove result.count_ones() == row.count_ones()
+    ones_are_live_cells(row)
+    ones_are_live_cells(result)
+  }
 
   row.shr(1).bit_or(row.shl(width - 1))
 }

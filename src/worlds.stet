@@ -47,4 +47,11 @@ pub fn World.advance(edit self, steps: Steps) {
   }
 }
 
-pub fn World.population(self) -> Int { @grid.sum(row => rows.population(row)) }
+// The number of cells that are alive.
+pub spec fn live_cells(grid: [Row]) -> Int { grid.sum(row => rows.live_cells(row)) }
+
+pub fn World.population(self) -> Int {
+  claim result == live_cells(@grid)
+
+  @grid.sum(row => rows.population(row))
+}
