@@ -6,6 +6,7 @@ import io
 import ./cycles
 import ./patterns { Height }
 import ./rows
+import ./reports
 import ./rules
 import ./worlds { Steps, World }
 
@@ -54,43 +55,71 @@ fn write(fill: fn(fn([u8]) fails io.Error) fails io.Error) {
   io.with_stdout(fill) catch cause { fail OutputLost { cause } }
 }
 
-fn print(line: Str) { write(add => add("{line}\n")) }
+fn print(text: Str) {
+  claim if succeeds { io.printed() == text.bytes }
+
+  write(add => add(text))
+}
 
 // Returns whether there was a cycle to report.
 fn find(start: World, limit: Steps) -> Bool {
-  print("rule: {start.rule.canonical()}")
-  print("grid: {rows.width}x{start.grid.size}")
+  claim if succeeds {
+    match cycles.find(start, limit) {
+      some(cycle) => result and io.printed() == reports.found(start, cycle.preperiod, cycle.period)
+      none => not result and io.printed() == reports.not_found(start, limit)
+    }
+  }
+
+  print("rule: {start.rule.canonical()}\ngrid: {rows.width}x{start.grid.size}\n")
+  prove io.printed() == reports.heading(start)
   cycle = cycles.find(start, limit) else {
-    print("no repeat found by generation {limit}")
+    print("no repeat found by generation {limit}\n")
     return false
   }
 
-  print("preperiod: {cycle.preperiod}")
-  print("period: {cycle.period}")
+  print("preperiod: {cycle.preperiod}\nperiod: {cycle.period}\npopulation:")
+  proof reports.populations_from(start, cycle.entry, cycle.preperiod, cycle.period)
   print_populations(cycle.entry, cycle.period)
+  print("\n")
   true
 }
 
-// A period can run to billions, so each population is printed as it's counted.
-fn print_populations(take entry: World, period: cycles.Period) {
-  var world = entry
-  write(add => {
-    add("population:")
-    for _ in 0..period {
-      add(" {world.population()}")
-      world.step()
-    }
+const batch_bytes = 16_384
 
-    add("\n")
-  })
+// A period can run to billions, so the populations are printed in batches as they're counted.
+fn print_populations(entry: World, period: cycles.Period) {
+  claim if succeeds { io.printed() == reports.populations(entry, 0, period) }
+
+  var world = copy entry, batch = ""
+  for done in 0..period {
+    invariant world.rule == entry.rule and world.grid == entry.after(done)
+    invariant io.printed() is some(out) and out + batch.bytes == reports.populations(entry, 0, done)
+
+    batch.add(" {world.population()}")
+    world.step()
+    if batch.size >= batch_bytes {
+      print(batch)
+      batch.clear()
+    }
+  }
+
+  print(batch)
 }
 
 // Prints a picture that can be read back as a pattern.
 fn show(take start: World, generation: Steps) {
+  claim if succeeds { io.printed() == reports.shown(old start, generation) }
+
   var world = start
   _ = cycles.fast_forward(edit world, generation)
-  print("!{world.rule.canonical()}, generation {generation}, population {world.population()}")
-  write(add => for row in world.grid { add("{rows.draw(row)}\n") })
+  print("!{world.rule.canonical()}, generation {generation}, population {world.population()}\n")
+  print_grid(world.grid)
+}
+
+fn print_grid(grid: [rows.Row]) {
+  claim if succeeds { io.printed() == reports.drawing(grid) }
+
+  write(add => for row in grid { add("{rows.draw(row)}\n") })
 }
 
 fn run(command: Command) -> u8 {
@@ -101,7 +130,7 @@ fn run(command: Command) -> u8 {
       if not find(load(rule, pattern, options.height), limit) { return 1 }
     }
     :show(rule, pattern, options) => show(load(rule, pattern, options.height), options.generation)
-    :rule(text) => print(rules.parse(text).canonical())
+    :rule(text) => print("{rules.parse(text).canonical()}\n")
   }
 
   0

@@ -108,6 +108,16 @@ test "find's report matches the model's" (rule: rules.Rule, seed: u32, height: S
   })
 }
 
+test "a long lap is printed whole and in order, even if it takes several writes" with scenarios {
+  with_tool(() => {
+    ship = ".O..O\nO\nO...O\nOOOO"
+    expect run_command("find B3/S23 - -H 16", input: ship).stdout.lines()[2..]
+      == ["preperiod: 0", "period: 256", "population:" + " 9 12".repeat(128)]
+    expect run_command("find B3/S23 glider -H 17").stdout.lines()[2..]
+      == ["preperiod: 0", "period: 8704", "population:" + " 5".repeat(8704)]
+  })
+}
+
 test "show reaches a far generation by skipping laps" with scenarios {
   with_tool(() => {
     // The glider's period here is 2,560, which divides 10^18.

@@ -90,8 +90,14 @@ pub proof fn shifts_undo_each_other(row: Row) {
   claim shifted_right(shifted_left(row)) == row
 }
 
-// Draws the row with O for a live cell and a dot for a dead one.
+// The row with O for a live cell and a dot for a dead one.
+pub spec fn drawing(row: Row) -> [u8] {
+  range_list(0, width)
+    .map(column => if 0 <= column < width and is_alive(row, column) { 'O' } else { '.' })
+}
+
 pub fn draw(row: Row) -> Text {
+  claim result.bytes == drawing(row)
   claim result.size == width
   claim every column in 0..width {
     result[column] == if is_alive(row, column) { 'O' } else { '.' }
