@@ -1,4 +1,5 @@
 // Reads a starting pattern, and puts it in the middle of a grid.
+import ./formats { Pattern }
 import ./rows { Row }
 
 pub type Height = Int where it >= 1, "has to be at least 1"
@@ -31,10 +32,22 @@ BadPattern is Shown {
 // The first symbol tells a picture from RLE, since neither can start as the other does.
 pub fn parse(text: Str, height: Height) -> List<Row> {
   claim if succeeds { result.size == height }
+  claim if formats.is_picture(text) {
+    if formats.picture(text.lines()) is some(pattern) and pattern.fits(height) {
+      succeeds and pattern.is_centered_in(result)
+    } else {
+      fails
+    }
+  }
 
   first = text.trim_prefix("\u{feff}").trim_start().get(0)
   is_picture = first is none | some('.' | 'O' | '*' | '!')
-  canvas = if is_picture { read_picture(text, height) } else { read_rle(text, height) }
+  canvas = if is_picture {
+    read_picture(text.lines(), height)
+  } else {
+    read_rle(text.lines(), height)
+  }
+
   canvas.centered()
 }
 
@@ -42,9 +55,38 @@ pub fn parse(text: Str, height: Height) -> List<Row> {
 type Canvas { grid_height: Height, width: Size = 0, rows: List<Row> = [] }
   claim @width <= rows.width and @rows.size <= @grid_height
 
+spec fn Canvas.is_alive(self, y: Int, x: Int) -> Bool {
+  0 <= y < @rows.size and 0 <= x < rows.width and rows.is_alive(@rows[y], x)
+}
+
+// Whether the canvas has just the pattern's box and cells.
+spec fn Canvas.holds(self, pattern: Pattern) -> Bool {
+  @width == pattern.width()
+    and @rows.size == pattern.height()
+    and every y: Int, x: Int { @is_alive(y, x) == pattern.is_alive(y, x) }
+}
+
+// Whether the canvas is `before`, with these cells written in row y from column x on.
+spec fn Canvas.has_added(self, before: Canvas, y: Int, x: Int, cells: [u8]) -> Bool {
+  @width == (if cells.size == 0 { before.width } else { max(before.width, x + cells.size) })
+    and @rows.size
+      == (if cells.size == 0 { before.rows.size } else { max(before.rows.size, y + 1) })
+    and every row: Int, column: Int {
+      @is_alive(row, column)
+        == (before.is_alive(row, column)
+          or row == y and x <= column < x + cells.size and cells[column - x] is 'O' | '*' | 'o')
+    }
+}
+
 // Makes the box at least this large. It fails before it allocates, if that wouldn't fit the grid.
 fn Canvas.grow_to(edit self, width: Int, height: Int) {
-  claim if succeeds { @width >= width and @rows.size >= height }
+  claim succeeds == (width <= rows.width and height <= @grid_height)
+  claim @grid_height == old @grid_height
+  claim if succeeds {
+    @width == max(old @width, width) and @rows.size == max(old @rows.size, height)
+  }
+
+  claim every y: Int, x: Int { @is_alive(y, x) == (old self).is_alive(y, x) }
 
   if width > rows.width { fail Problem.too_wide }
   if height > @grid_height { fail Problem.too_tall }
@@ -53,15 +95,42 @@ fn Canvas.grow_to(edit self, width: Int, height: Int) {
 }
 
 fn Canvas.put(edit self, y: Size, x: Size, is_alive: Bool) {
+  claim succeeds == (x < rows.width and y < @grid_height)
+  claim @grid_height == old @grid_height
+  claim if succeeds {
+    @width == max(old @width, x + 1) and @rows.size == max(old @rows.size, y + 1)
+  }
+
+  claim if succeeds {
+    every row: Int, column: Int {
+      @is_alive(row, column)
+        == ((old self).is_alive(row, column) or is_alive and row == y and column == x)
+    }
+  }
+
   @grow_to(x + 1, y + 1)
   if is_alive { @rows[y] = rows.with_live_cell(@rows[y], x) }
 }
 
 fn Canvas.centered(self) -> List<Row> {
+  claim result.size == @grid_height
+  claim every y in 0..@grid_height, x in 0..rows.width {
+    rows.is_alive(result[y], x)
+      == @is_alive(y - (@grid_height - @rows.size) / 2, x - (rows.width - @width) / 2)
+  }
+
   top = (@grid_height - @rows.size) / 2
   left = (rows.width - @width) / 2
   var grid = List.filled(@grid_height, rows.empty)
-  for y, row in @rows { grid[top + y] = row.shl(left) }
+  for y, row in @rows {
+    invariant grid.size == @grid_height
+    invariant every at in 0..grid.size, x in 0..rows.width {
+      rows.is_alive(grid[at], x) == (at < top + y and @is_alive(at - top, x - left))
+    }
+
+    grid[top + y] = rows.indented(row, left)
+  }
+
   grid
 }
 
@@ -71,9 +140,24 @@ fn check_comment(line: Str) {
 }
 
 // Reads the plaintext format, which has a line for each row, and comments that start with a !.
-fn read_picture(text: Str, grid_height: Height) -> Canvas {
+fn read_picture(lines: [Str], grid_height: Height) -> Canvas {
+  claim if succeeds {
+    result.grid_height == grid_height
+      and formats.picture(lines) is some(pattern)
+      and result.holds(pattern)
+  }
+
+  claim if formats.picture(lines) is some(pattern) and pattern.fits(grid_height) { succeeds }
+
   var canvas = Canvas { grid_height }, y = 0
-  for index, line in text.lines() {
+  for index, line in lines {
+    spec drawn = formats.picture_rows(lines[..index])
+
+    invariant canvas.grid_height == grid_height and y == drawn.size
+    invariant canvas.holds(Pattern { rows: drawn })
+    invariant every at in 0..index { formats.is_picture_line(lines[at]) }
+
+    proof formats.picture_has_line(lines, index)
     {
       if line.starts_with("!") {
         check_comment(line.trim_end())
@@ -91,7 +175,18 @@ fn read_picture(text: Str, grid_height: Height) -> Canvas {
 }
 
 fn read_picture_row(edit canvas: Canvas, y: Size, line: Str) {
+  claim canvas.grid_height == old canvas.grid_height
+  claim succeeds
+    == (line.size <= rows.width
+      and (line.size == 0 or y < canvas.grid_height)
+      and every symbol in line.bytes { symbol is '.' | 'O' | '*' })
+
+  claim if succeeds { canvas.has_added(old canvas, y, 0, line.bytes) }
+
   for x, symbol in line.bytes {
+    invariant canvas.grid_height == old canvas.grid_height
+    invariant canvas.has_added(old canvas, y, 0, line.bytes[..x])
+
     if symbol is not '.' | 'O' | '*' { fail Problem.bad_picture }
     canvas.put(y, x, symbol != '.')
   }
@@ -99,9 +194,9 @@ fn read_picture_row(edit canvas: Canvas, y: Size, line: Str) {
 
 // Reads the run-length format, which has comments that start with a #, an optional header, and runs
 // such as 3o$2bo. Whatever follows the closing ! is a comment too.
-fn read_rle(text: Str, grid_height: Height) -> Canvas {
+fn read_rle(lines: [Str], grid_height: Height) -> Canvas {
   var reader = RleReader { canvas: Canvas { grid_height } }
-  for index, line in text.lines() {
+  for index, line in lines {
     reader.read_line(line.trim()) catch problem {
       fail BadPattern { problem, line_number: index + 1 }
     }

@@ -21,6 +21,16 @@ pub fn with_live_cell(row: Row, column: Column) -> Row {
   row.bit_or(U128 { low: 1 }.shl(column))
 }
 
+// Moves every cell to the right. Unlike a shift, this doesn't wrap, so the row has to have room.
+pub fn indented(row: Row, columns: Int) -> Row {
+  require 0 <= columns <= width
+  claim every column in 0..width {
+    is_alive(result, column) == (column >= columns and is_alive(row, column - columns))
+  }
+
+  row.shl(columns)
+}
+
 // The number of columns whose cell is alive.
 pub spec fn live_cells(row: Row) -> Int {
   range_list(0, width).count(column => 0 <= column < width and is_alive(row, column))
