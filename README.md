@@ -47,11 +47,11 @@ These hold for every rule, grid and height.
 - Skipping laps gives the same grid as taking every step.
 - `find` prints exactly the report above: the pair that the search found, and then the population of each generation from p to p + q - 1, in order. Or else it says that no repeat was found.
 - `show` prints exactly the generation that was asked for, with its population.
-- A picture is accepted just when it's well formed and fits the grid. The grid then has every cell of it, in the middle, and nothing else.
+- A pattern, whether a picture or RLE, is accepted just when it's well formed and fits the grid. The grid then has every cell of it, in the middle, and nothing else.
 - A rule is accepted just when it's a B half and an S half with digits from 0 to 8, in either order and either case, with or without the slash. Its sets are then exactly the digits that were written.
 - The canonical form is `B`, the birth counts in rising order, `/S`, and the survival counts in rising order, each count once.
 - A rule's canonical form reads back as that rule, so different rules never print alike. A rule is stored as just its two sets, so those with the same sets are the same rule.
 
 ## What's only tested
-- Reading RLE, and refusing it if it's damaged or doesn't fit.
+- The reason and the line number that a refusal gives.
 - The command line and the exit codes. `find`'s whole report is compared with a cell-by-cell model that keeps every generation.

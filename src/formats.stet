@@ -1,5 +1,7 @@
 // What a pattern's text means, whatever the size of the grid. This is only for claims, and shares
 // no code with the reader in patterns.stet.
+part proofs/formats
+
 import ./rows { Row }
 
 // Each row has a symbol for each cell that's written in it. Only RLE has a header.
@@ -77,13 +79,120 @@ pub spec fn picture(lines: [Str]) -> Pattern? {
   }
 }
 
-pub proof fn picture_has_line(lines: [Str], index: Int) {
-  require 0 <= index < lines.size
+// RLE text, sorted into its parts. `runs` is all the other lines joined, up to the closing !.
+pub spec data Rle {
+  comments: List<List<u8>> = [],
+  header: List<u8>? = none,
+  runs: List<u8> = [],
+  is_closed: Bool = false,
+}
 
-  spec y = picture_rows(lines[..index]).size
-  claim if not lines[index].starts_with("!") {
-    y < picture_rows(lines).size and picture_rows(lines)[y] == lines[index].trim_end()
+pub spec fn rle_parts(lines: [Str]) -> Rle {
+  last = lines.last() else return Rle {}
+  rle_parts(lines[..lines.size - 1]).with_line(last.trim())
+}
+
+pub spec fn Rle.with_line(self, line: [u8]) -> Rle {
+  if @is_closed { return self }
+  if line.starts_with("#") { return Rle { ..self, comments: @comments + [line] } }
+  if line.starts_with("x") and @header is none and @runs.size == 0 {
+    return Rle { ..self, header: line }
   }
 
-  if index < lines.size - 1 { picture_has_line(lines[..lines.size - 1], index) }
+  (runs, after_end) = line.cut('!')
+  Rle { ..self, runs: @runs + runs, is_closed: after_end is not none }
+}
+
+// The number that the text ends with.
+pub spec fn last_count(runs: [u8]) -> Int? {
+  claim if result is some(count) { count >= 0 }
+
+  last = try runs.last()
+  if last is not '0'..='9' { return none }
+  10 * (last_count(runs[..runs.size - 1]) else 0) + (last - '0')
+}
+
+// Repeats each b, o and $ by the count in front of it, so that 2b3o becomes bbooo.
+pub spec fn spelled_out(runs: [u8]) -> [u8] {
+  last = runs.last() else return []
+  before = runs[..runs.size - 1]
+  spelled_out(before)
+    + if last is 'b' | 'o' | '$' { repeated_byte(last, last_count(before) else 1) } else { [] }
+}
+
+// Whether the text has only runs with counts from 1 to 2^56, and spaces between them. It may stop
+// partway through one.
+pub spec fn are_runs(runs: [u8]) -> Bool {
+  last = runs.last() else return true
+  before = runs[..runs.size - 1]
+  are_runs(before) and match last {
+    '0'..='9' => (last_count(runs) else 0) <= 1 << 56
+    'b' | 'o' | '$' => last_count(before) != some(0)
+    ' ' | '\t' => last_count(before) is none
+    else => false
+  }
+}
+
+// The value in a field such as `x = 3`.
+pub spec fn value_of(name: [u8], field: [u8]) -> [u8]? {
+  (key, value) = field.cut('=')
+  if key.trim() == name { (try value).trim() } else { none }
+}
+
+pub spec fn size_of(name: [u8], field: [u8]) -> Int? {
+  size = try (try value_of(name, field)).parse_digits(10)
+  if size <= 1 << 56 { size } else { none }
+}
+
+// One word, which doesn't end as runs would.
+pub spec fn is_rule_name(word: [u8]) -> Bool {
+  (every byte in word { byte > ' ' and byte != '$' and byte != '!' })
+    and not word.ends_with("b")
+    and every at, byte in word {
+      if byte == 'o' {
+        any later in at + 1..word.size { word[later] is not '0'..='9' | 'b' }
+      }
+    }
+}
+
+// The width and the height in a header such as `x = 3, y = 2, rule = Life`.
+pub spec fn header_size(line: [u8]) -> (Int, Int)? {
+  (x, after_x) = line.cut(',')
+  (y, after_y) = (try after_x).cut(',')
+  if after_y is some(rest) and rest.size > 0 and not is_rule_name(try value_of("rule", rest)) {
+    return none
+  }
+
+  (try size_of("x", x), try size_of("y", y))
+}
+
+pub spec fn Rle.rows(self) -> List<List<u8>> { spelled_out(@runs).parts('$') }
+
+pub spec fn Rle.pattern(self) -> Pattern {
+  size = if @header is some(line) { header_size(line) else (0, 0) } else { (0, 0) }
+  Pattern { rows: @rows(), header_width: size.0, header_height: size.1 }
+}
+
+// Whether there's nothing wrong with it so far.
+pub spec fn Rle.is_sound(self) -> Bool {
+  (every comment in @comments { not comment.has('\r') })
+    and (if @header is some(line) { header_size(line) is not none } else { true })
+    and are_runs(@runs)
+    and @rows().size - 1 <= 1 << 56
+    and not (@is_closed and last_count(@runs) is not none)
+}
+
+pub spec fn Rle.is_readable(self, grid_height: Int) -> Bool {
+  @is_sound() and @pattern().fits(grid_height)
+}
+
+// The pattern that lines of RLE stand for, or none if they aren't RLE.
+pub spec fn rle(lines: [Str]) -> Pattern? {
+  parts = rle_parts(lines)
+  if parts.is_closed and parts.is_sound() { parts.pattern() } else { none }
+}
+
+// The pattern that a text stands for, in either format.
+pub spec fn meaning(text: Str) -> Pattern? {
+  if is_picture(text) { picture(text.lines()) } else { rle(text.lines()) }
 }

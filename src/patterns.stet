@@ -1,5 +1,7 @@
 // Reads a starting pattern, and puts it in the middle of a grid.
-import ./formats { Pattern }
+part proofs/patterns
+
+import ./formats { Pattern, Rle }
 import ./rows { Row }
 
 pub type Height = Int where it >= 1, "has to be at least 1"
@@ -32,12 +34,10 @@ BadPattern is Shown {
 // The first symbol tells a picture from RLE, since neither can start as the other does.
 pub fn parse(text: Str, height: Height) -> List<Row> {
   claim if succeeds { result.size == height }
-  claim if formats.is_picture(text) {
-    if formats.picture(text.lines()) is some(pattern) and pattern.fits(height) {
-      succeeds and pattern.is_centered_in(result)
-    } else {
-      fails
-    }
+  claim if formats.meaning(text) is some(pattern) and pattern.fits(height) {
+    succeeds and pattern.is_centered_in(result)
+  } else {
+    fails
   }
 
   first = text.trim_prefix("\u{feff}").trim_start().get(0)
@@ -54,29 +54,6 @@ pub fn parse(text: Str, height: Height) -> List<Row> {
 // The box of cells that a pattern has written so far, whether alive or dead.
 type Canvas { grid_height: Height, width: Size = 0, rows: List<Row> = [] }
   claim @width <= rows.width and @rows.size <= @grid_height
-
-spec fn Canvas.is_alive(self, y: Int, x: Int) -> Bool {
-  0 <= y < @rows.size and 0 <= x < rows.width and rows.is_alive(@rows[y], x)
-}
-
-// Whether the canvas has just the pattern's box and cells.
-spec fn Canvas.holds(self, pattern: Pattern) -> Bool {
-  @width == pattern.width()
-    and @rows.size == pattern.height()
-    and every y: Int, x: Int { @is_alive(y, x) == pattern.is_alive(y, x) }
-}
-
-// Whether the canvas is `before`, with these cells written in row y from column x on.
-spec fn Canvas.has_added(self, before: Canvas, y: Int, x: Int, cells: [u8]) -> Bool {
-  @width == (if cells.size == 0 { before.width } else { max(before.width, x + cells.size) })
-    and @rows.size
-      == (if cells.size == 0 { before.rows.size } else { max(before.rows.size, y + 1) })
-    and every row: Int, column: Int {
-      @is_alive(row, column)
-        == (before.is_alive(row, column)
-          or row == y and x <= column < x + cells.size and cells[column - x] is 'O' | '*' | 'o')
-    }
-}
 
 // Makes the box at least this large. It fails before it allocates, if that wouldn't fit the grid.
 fn Canvas.grow_to(edit self, width: Int, height: Int) {
@@ -110,6 +87,20 @@ fn Canvas.put(edit self, y: Size, x: Size, is_alive: Bool) {
 
   @grow_to(x + 1, y + 1)
   if is_alive { @rows[y] = rows.with_live_cell(@rows[y], x) }
+}
+
+fn Canvas.put_run(edit self, y: Size, x: Size, count: Size, symbol: u8) {
+  proved require count > 0, symbol is 'b' | 'o'
+  claim @grid_height == old @grid_height
+  claim succeeds == (x + count <= rows.width and y < @grid_height)
+  claim if succeeds { @has_added(old self, y, x, repeated_byte(symbol, count)) }
+
+  for column in x..x + count {
+    invariant @grid_height == old @grid_height
+    invariant @has_added(old self, y, x, repeated_byte(symbol, column - x))
+
+    @put(y, column, symbol == 'o')
+  }
 }
 
 fn Canvas.centered(self) -> List<Row> {
@@ -195,9 +186,22 @@ fn read_picture_row(edit canvas: Canvas, y: Size, line: Str) {
 // Reads the run-length format, which has comments that start with a #, an optional header, and runs
 // such as 3o$2bo. Whatever follows the closing ! is a comment too.
 fn read_rle(lines: [Str], grid_height: Height) -> Canvas {
+  claim if formats.rle(lines) is some(pattern) and pattern.fits(grid_height) {
+    succeeds and result.grid_height == grid_height and result.holds(pattern)
+  } else {
+    fails
+  }
+
   var reader = RleReader { canvas: Canvas { grid_height } }
   for index, line in lines {
-    reader.read_line(line.trim()) catch problem {
+    spec so_far = formats.rle_parts(lines[..index])
+
+    invariant reader.canvas.grid_height == grid_height and not so_far.is_closed
+    invariant reader.has_read(so_far) and reader.stage == stage_of(so_far)
+
+    prove formats.rle_parts(lines[..index + 1]) == so_far.with_line(line.trim())
+    proof formats.more_lines_mend_nothing(lines, index + 1, grid_height)
+    reader.read_line(line.trim(), proof_only(so_far)) catch problem {
       fail BadPattern { problem, line_number: index + 1 }
     }
 
@@ -218,26 +222,38 @@ type RleReader {
   count: Size? = none,
 }
 
-fn RleReader.read_line(edit self, line: Str) {
+// Here and below, `so_far` is the text that has been read, which only the proofs need.
+fn RleReader.read_line(edit self, line: Str, so_far: ProofOnly<Rle>) {
+  proved require @has_read(so_far), @stage == stage_of(so_far), not so_far.is_closed
+  spec next = so_far.with_line(line.bytes)
+  claim @canvas.grid_height == old @canvas.grid_height
+  claim succeeds == next.is_readable(@canvas.grid_height)
+  claim if succeeds { @has_read(next) and @stage == stage_of(next) }
+
   if line.is_empty() { return }
   if line.starts_with("#") { return check_comment(line) }
-  is_header = @stage is :before_header and line.starts_with("x")
-  @stage = :in_runs
-  if is_header {
+  if @stage is :before_header and line.starts_with("x") {
     (width, height) = read_header(line)
     @canvas.grow_to(width, height)
+    @stage = :in_runs
     return
   }
 
-  for symbol in line.bytes {
-    @read_symbol(symbol)
-    if @stage is :ended { return }
-  }
+  (runs, after_end) = line.cut('!')
+  @read_runs(runs.bytes, so_far)
+  if after_end is not none and @count is not none { fail Problem.bad_count }
+  @stage = if after_end is none { :in_runs } else { :ended }
 }
 
 // Returns the width and the height. The rule isn't used, since a survey runs one pattern under many
 // rules.
 fn read_header(line: Str) -> (Size, Size) {
+  claim if formats.header_size(line.bytes) is some(size) {
+    succeeds and result.0 == size.0 and result.1 == size.1
+  } else {
+    fails
+  }
+
   (x, some(after_x)) = line.cut(',') else fail Problem.bad_header
   (y, after_y) = after_x.cut(',')
   width = header_number(x, "x") else fail Problem.bad_header
@@ -265,27 +281,52 @@ const counts_and_dead_cells = ascii_set("0123456789b")
 // Other programs have many notations and names for a rule, so any word will do, unless it looks as
 // if a lost line break has joined runs to it.
 fn may_hide_cells(rule: Str) -> Bool {
+  claim result == not formats.is_rule_name(rule.bytes)
+
   rule.bytes.any(byte => byte <= ' ' or byte is '$' | '!')
     or rule.ends_with("b")
     or rule.trim_end_chars(counts_and_dead_cells).ends_with("o")
 }
 
-fn RleReader.read_symbol(edit self, symbol: u8) {
+fn RleReader.read_runs(edit self, runs: [u8], so_far: ProofOnly<Rle>) {
+  proved require @has_read(so_far), not so_far.is_closed
+  claim @canvas.grid_height == old @canvas.grid_height
+  claim succeeds == so_far.with_runs(runs).is_readable(@canvas.grid_height)
+  claim if succeeds { @has_read(so_far.with_runs(runs)) }
+
+  for at, symbol in runs {
+    spec done = so_far.with_runs(runs[..at])
+
+    invariant @canvas.grid_height == old @canvas.grid_height and @has_read(done)
+
+    prove done.with_runs([symbol]) == so_far.with_runs(runs[..at + 1])
+    proof formats.more_runs_mend_nothing(so_far, runs, at + 1, @canvas.grid_height)
+    @read_symbol(symbol, proof_only(done))
+  }
+}
+
+fn RleReader.read_symbol(edit self, symbol: u8, so_far: ProofOnly<Rle>) {
+  proved require @has_read(so_far), not so_far.is_closed
+  claim @canvas.grid_height == old @canvas.grid_height
+  claim succeeds == so_far.with_runs([symbol]).is_readable(@canvas.grid_height)
+  claim if succeeds { @has_read(so_far.with_runs([symbol])) }
+
+  proof formats.rows_after_symbol(so_far.runs, symbol)
+  prove (so_far.runs + [symbol])[..so_far.runs.size] == so_far.runs
   match symbol {
     '0'..='9' =>
       @count = Size.of(10 * (@count else 0) + Int(symbol - '0')) else fail Problem.bad_count
-    'b' | 'o' => for _ in 0..@take_count() {
-      @canvas.put(@y, @x, symbol == 'o')
-      @x += 1
+    'b' | 'o' => {
+      count = @take_count()
+      @canvas.put_run(@y, @x, count, symbol)
+      @x += count
     }
     '$' => {
       count = @take_count()
       @y = Size.of(@y + count) else fail Problem.too_tall
       @x = 0
     }
-    '!' | ' ' | '\t' if @count is not none => fail Problem.bad_count
-    '!' => @stage = :ended
-    ' ' | '\t' => {}
+    ' ' | '\t' => if @count is not none { fail Problem.bad_count }
     else => fail Problem.bad_run
   }
 }
