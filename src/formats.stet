@@ -196,3 +196,19 @@ pub spec fn rle(lines: [Str]) -> Pattern? {
 pub spec fn meaning(text: Str) -> Pattern? {
   if is_picture(text) { picture(text.lines()) } else { rle(text.lines()) }
 }
+
+// A header's line is the only one that's neither a comment nor read as runs. It never has a row's
+// end or the closing !, and it never ends with a cell.
+pub proof fn header_hides_no_runs(line: [u8]) {
+  require header_size(line) is not none
+  claim not line.has('$') and not line.has('!')
+  claim not line.ends_with("o") and not line.ends_with("b")
+
+  (x, after_x) = line.cut(',')
+  if after_x is some(others) {
+    (y, after_y) = others.cut(',')
+    field_hides_no_runs("x", x)
+    field_hides_no_runs("y", y)
+    if after_y is some(rest) { field_hides_no_runs("rule", rest) }
+  }
+}

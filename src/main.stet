@@ -4,6 +4,7 @@ must only panic explicitly
 import cli
 import io
 import ./cycles
+import ./formats
 import ./patterns { Height }
 import ./rows
 import ./reports
@@ -41,11 +42,25 @@ Show is cli.Cli {
 }
 
 fn load(rule_text: Str, pattern: cli.FileOrDash, height: Height) -> World {
-  rule = rules.parse(rule_text)
+  claim if succeeds {
+    rules.spells(rule_text.bytes, result.rule) and result.grid.size == height
+  }
 
-  // A comment may be in any encoding. Anywhere else, the parser refuses what isn't ASCII.
-  text = io.reader_or_stdin(pattern.path()).read_all().utf8_lossy()
-  World.new(rule, patterns.parse(text, height))
+  claim if succeeds {
+    any read_text(source) returned text {
+      identical(source, pattern)
+        and formats.meaning(text) is some(written)
+        and written.is_centered_in(result.grid)
+    }
+  }
+
+  rule = rules.parse(rule_text)
+  World.new(rule, patterns.parse(read_text(pattern), height))
+}
+
+// A comment may be in any encoding. Anywhere else, the parser refuses what isn't ASCII.
+fn read_text(pattern: cli.FileOrDash) -> Text {
+  io.reader_or_stdin(pattern.path()).read_all().utf8_lossy()
 }
 
 type OutputLost { cause: io.Error }
@@ -122,7 +137,37 @@ fn print_grid(grid: [rows.Row]) {
   write(add => for row in grid { add("{rows.draw(row)}\n") })
 }
 
+// The claims say that each command prints the report for the rule, pattern and options it was
+// given.
 fn run(command: Command) -> u8 {
+  claim if succeeds and command is :find(rule, pattern, options) {
+    limit = options.max_steps else Int.max_value()
+    any load(rule_text, source, height) returned start {
+      rule_text == rule
+        and identical(source, pattern)
+        and height == options.height
+        and match cycles.find(start, limit) {
+          some(cycle) =>
+            result == 0 and io.printed() == reports.found(start, cycle.preperiod, cycle.period)
+          none => result == 1 and io.printed() == reports.not_found(start, limit)
+        }
+    }
+  }
+
+  claim if succeeds and command is :show(rule, pattern, options) {
+    any load(rule_text, source, height) returned start {
+      rule_text == rule
+        and identical(source, pattern)
+        and height == options.height
+        and result == 0
+        and io.printed() == reports.shown(start, options.generation)
+    }
+  }
+
+  claim if succeeds and command is :rule(text) {
+    result == 0 and io.printed() == rules.parse(text).canonical().bytes + ['\n']
+  }
+
   match command {
     :find(rule, pattern, options) => {
       // No run could live to reach the largest Int, so that's as good as no limit.

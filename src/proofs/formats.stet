@@ -126,3 +126,23 @@ pub proof fn more_lines_mend_nothing(lines: [Str], done: Int, grid_height: Int) 
     a_line_mends_nothing(so_far, lines[done].trim(), grid_height)
   }
 }
+
+proof fn field_hides_no_runs(name: [u8], field: [u8]) {
+  require not name.has('$'), not name.has('!')
+  claim if value_of(name, field) is some(value)
+      and (is_rule_name(value) or value.parse_digits(10) is not none) {
+    not field.has('$')
+      and not field.has('!')
+      and not field.ends_with("o")
+      and not field.ends_with("b")
+  }
+
+  (key, after_key) = field.cut('=')
+  only_spaces_are_trimmed(key)
+  if after_key is some(value) { only_spaces_are_trimmed(value) }
+}
+
+proof fn only_spaces_are_trimmed(text: [u8]) {
+  claim every byte in text { byte <= ' ' or text.trim().has(byte) }
+  claim if text.last() is some(last) and last > ' ' { text.trim().last() == some(last) }
+}
