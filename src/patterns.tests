@@ -1,4 +1,5 @@
 import ./model
+import ./plain_reader
 
 fn picture_of(text: Str, height: Height) -> model.Picture {
   parse(text, height).map(row => rows.draw(row))
@@ -136,14 +137,51 @@ test "a comment that ends with a lone CR doesn't swallow the next row" {
   expect parse(each("#N Dot\r\r\no!", "!Dot\r\r\nO", "o! a\rdot"), 1) == parse("O", 1)
 }
 
-test "a damaged pattern is read or refused, and never panics" (
+fn read_or_none(text: Str, height: Height) -> List<Row>? {
+  parse(text, height) catch _ { return none }
+}
+
+fn plainly_read(text: Str, height: Height) -> List<Row>? {
+  plain_reader.read(text, height).map(picture => model.grid_of(picture))
+}
+
+const samples: List<Text> = [
+  "#C a\nx = 12, y = 3\n12o2$\nbo!",
+  "x = 3, y = 3, rule = B3/S23\r\nbo$2bo$\r\n3o! a",
+  "!a\n.O\n\n*O",
+]
+
+test "a damaged pattern is read as the plain reader reads it, or refused by both" (
   position: u8,
   byte: u8?,
-  is_rle: Bool,
 ) {
-  var bytes = copy (if is_rle { "#C a\nx = 12, y = 3\n12o2$\nbo!" } else { "!a\n.O\n\n*O" }).bytes
+  var bytes = copy samples[each(0..3)].bytes
   index = Int(position) % bytes.size
   if byte is some(new) { bytes[index] = new } else { bytes.truncate(index) }
-  grid = parse(bytes.utf8_lossy(), 4) catch _ { return }
-  expect grid.size == 4
+  text = bytes.utf8_lossy()
+  expect read_or_none(text, 4) == plainly_read(text, 4)
+}
+
+test "so is one with any symbol dropped, added or changed" {
+  sample = samples[each(0..3)]
+  for at in 0..sample.size {
+    for symbol in [
+      "", "0", "9", "b", "o", "$", "!", "#", "x", ",", "=", ".", "O", " ", "\r", "\n",
+    ] {
+      for rest in [sample[at..], sample[at + 1..]] {
+        text = "{sample[..at]}{symbol}{rest}"
+        expect (text, read_or_none(text, 4)) == (text, plainly_read(text, 4))
+      }
+    }
+  }
+}
+
+test "RLE whose line breaks are lost or changed keeps all its cells, or is refused" {
+  header = each("x = 3, y = 3", "x = 3, y = 3, rule = B3/S23", "x = 3, y = 3, rule = Life")
+  glue = each("", " ", "\t", ",", "\r")
+  runs: Str = "o$b2o$2o!"
+  for at in 0..=runs.size {
+    text = "{header}{glue}{runs[..at]}\n{runs[at..]}"
+    if read_or_none(text, 3) is some(grid) { expect grid == parse("O\n.OO\nOO", 3) }
+  }
 }
