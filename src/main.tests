@@ -108,6 +108,45 @@ test "find's report matches the model's" (rule: rules.Rule, seed: u32, height: S
   })
 }
 
+// These take 105 to 377 steps to settle, into laps of 4 to 252, and never a whole number of laps.
+test "find's report matches the model's on soups that fill the width" with scenarios {
+  (spelling, height, seed) = each(
+    ("B3/S23", 7, u32(44)),
+    ("B36/S23", 5, u32(12)),
+    ("B36/S125", 9, u32(7)),
+    ("B3678/S34678", 10, u32(4)),
+    ("B0123478/S01234678", 8, u32(45)),
+  )
+  picture = model.soup(seed, height, 128)
+  report = plain_report(rules.parse(spelling), picture, 600)
+
+  // A list that started at the wrong generation could only be noticed if its numbers differ.
+  expect Set.of(report.lines()[4].words().list()[1..]).size > 1
+  with_tool(() => {
+    expect run_command("find {spelling} - -H {height} -n 600", input: picture.join("\n"))
+      == CommandResult { stdout: report }
+  })
+}
+
+type MediumHeight = Int where 1 <= it <= 9
+type FewSteps = Int where 0 <= it <= 12
+
+test "what show prints matches the model" (
+  rule: rules.Rule,
+  seed: u32,
+  height: MediumHeight,
+  steps: FewSteps,
+) with scenarios {
+  start = model.soup(seed, height, 128)
+  var picture = copy start
+  for _ in 0..steps { picture = model.next(rule.birth, rule.survival, picture) }
+  title = "!{rule.canonical()}, generation {steps}, population {picture.join("").count("O")}"
+  with_tool(() => {
+    expect run_command("show {rule.canonical()} - -H {height} -g {steps}", input: start.join("\n"))
+      == CommandResult { stdout: "{title}\n{picture.join("\n")}\n" }
+  })
+}
+
 test "a long lap is printed whole and in order, even if it takes several writes" with scenarios {
   with_tool(() => {
     ship = ".O..O\nO\nO...O\nOOOO"
