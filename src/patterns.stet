@@ -96,7 +96,6 @@ fn Canvas.put_run(edit self, y: Size, x: Size, count: Size, symbol: u8) {
   claim if succeeds { @has_added(old self, y, x, repeated_byte(symbol, count)) }
 
   for column in x..x + count {
-    invariant @grid_height == old @grid_height
     invariant @has_added(old self, y, x, repeated_byte(symbol, column - x))
 
     @put(y, column, symbol == 'o')
@@ -113,14 +112,7 @@ fn Canvas.centered(self) -> List<Row> {
   top = (@grid_height - @rows.size) / 2
   left = (rows.width - @width) / 2
   var grid = List.filled(@grid_height, rows.empty)
-  for y, row in @rows {
-    invariant grid.size == @grid_height
-    invariant every at in 0..grid.size, x in 0..rows.width {
-      rows.is_alive(grid[at], x) == (at < top + y and @is_alive(at - top, x - left))
-    }
-
-    grid[top + y] = rows.indented(row, left)
-  }
+  for y, row in @rows { grid[top + y] = rows.indented(row, left) }
 
   grid
 }
@@ -175,9 +167,6 @@ fn read_picture_row(edit canvas: Canvas, y: Size, line: Str) {
   claim if succeeds { canvas.has_added(old canvas, y, 0, line.bytes) }
 
   for x, symbol in line.bytes {
-    invariant canvas.grid_height == old canvas.grid_height
-    invariant canvas.has_added(old canvas, y, 0, line.bytes[..x])
-
     if symbol is not '.' | 'O' | '*' { fail Problem.bad_picture }
     canvas.put(y, x, symbol != '.')
   }
@@ -197,9 +186,10 @@ fn read_rle(lines: [Str], grid_height: Height) -> Canvas {
     spec so_far = formats.rle_parts(lines[..index])
 
     invariant reader.canvas.grid_height == grid_height and not so_far.is_closed
+
+    // The canvas has just the cells of the lines so far.
     invariant reader.has_read(so_far) and reader.stage == stage_of(so_far)
 
-    prove formats.rle_parts(lines[..index + 1]) == so_far.with_line(line.trim())
     proof formats.more_lines_mend_nothing(lines, index + 1, grid_height)
     reader.read_line(line.trim(), proof_only(so_far)) catch problem {
       fail BadPattern { problem, line_number: index + 1 }
@@ -297,9 +287,6 @@ fn RleReader.read_runs(edit self, runs: [u8], so_far: ProofOnly<Rle>) {
   for at, symbol in runs {
     spec done = so_far.with_runs(runs[..at])
 
-    invariant @canvas.grid_height == old @canvas.grid_height and @has_read(done)
-
-    prove done.with_runs([symbol]) == so_far.with_runs(runs[..at + 1])
     proof formats.more_runs_mend_nothing(so_far, runs, at + 1, @canvas.grid_height)
     @read_symbol(symbol, proof_only(done))
   }

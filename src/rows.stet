@@ -45,7 +45,10 @@ pub inline fn population(row: Row) -> Int {
 proof fn ones_are_live_cells(row: Row) {
   claim row.count_ones() == live_cells(row)
 
+  // The low half has columns 0 to 63.
   ones_are_set_bits(row.low)
+
+  // The high half has the rest.
   ones_are_set_bits(row.high)
   counts_by_halves(row, 64)
 }
@@ -73,7 +76,6 @@ pub inline fn shifted_right(row: Row) -> Row {
   claim live_cells(result) == live_cells(row) by {
     prove result.count_ones() == row.count_ones()
     ones_are_live_cells(row)
-    ones_are_live_cells(result)
   }
 
   row.shl(1).bit_or(row.shr(width - 1))
@@ -88,7 +90,6 @@ pub inline fn shifted_left(row: Row) -> Row {
   claim live_cells(result) == live_cells(row) by {
     prove result.count_ones() == row.count_ones()
     ones_are_live_cells(row)
-    ones_are_live_cells(result)
   }
 
   row.shr(1).bit_or(row.shl(width - 1))

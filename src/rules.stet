@@ -73,9 +73,6 @@ pub fn parse(text: Str) -> Rule {
 
   rule = Rule { birth: parse_counts(birth[1..]), survival: parse_counts(survival[1..]) }
   prove spells_halves(first, second, rule)
-  spec at = first.size
-  prove first == text.bytes[..at]
-    and second == if text[at] == '/' { text.bytes[at + 1..] } else { text.bytes[at..] }
   rule
 }
 

@@ -22,16 +22,7 @@ proof fn cells_extend_last_row(text: [u8], cells: [u8]) {
 
   claim (text + cells).parts('$') == before[..before.size - 1] + [before[before.size - 1] + cells]
 
-  if text.find('$') is some(at) {
-    prove text == text[..at] + ['$'] + text[at + 1..]
-    prove text + cells == text[..at] + ['$'] + (text[at + 1..] + cells)
-    parts_join(text[..at], '$', text[at + 1..])
-    parts_join(text[..at], '$', text[at + 1..] + cells)
-    cells_extend_last_row(text[at + 1..], cells)
-  } else {
-    parts_one(text, '$')
-    parts_one(text + cells, '$')
-  }
+  if text.find('$') is some(at) { cells_extend_last_row(text[at + 1..], cells) }
 }
 
 proof fn row_ends_add_empty_rows(text: [u8], count: Int) {
@@ -46,9 +37,7 @@ proof fn row_ends_add_empty_rows(text: [u8], count: Int) {
   if count > 0 {
     spec shorter = text + repeated_byte('$', count - 1)
     row_ends_add_empty_rows(text, count - 1)
-    prove text + repeated_byte('$', count) == shorter + ['$'] + []
     parts_join(shorter, '$', [])
-    prove after[..after.size - 1] == shorter.parts('$')
   }
 }
 
@@ -74,10 +63,8 @@ pub proof fn rows_after_symbol(runs: [u8], symbol: u8) {
 
   claim if symbol is not 'b' | 'o' | '$' { after == before }
 
-  prove (runs + [symbol])[..runs.size] == runs
   if symbol is 'b' | 'o' {
     cells_extend_last_row(spelled_out(runs), repeated_byte(symbol, count))
-    prove after[..y] == before[..y]
   }
 
   if symbol == '$' { row_ends_add_empty_rows(spelled_out(runs), count) }
@@ -122,7 +109,6 @@ pub proof fn more_lines_mend_nothing(lines: [Str], done: Int, grid_height: Int) 
 
   if done < lines.size {
     more_lines_mend_nothing(lines, done + 1, grid_height)
-    prove lines[..done + 1][..done] == lines[..done]
     a_line_mends_nothing(so_far, lines[done].trim(), grid_height)
   }
 }
@@ -136,13 +122,4 @@ proof fn field_hides_no_runs(name: [u8], field: [u8]) {
       and not field.ends_with("o")
       and not field.ends_with("b")
   }
-
-  (key, after_key) = field.cut('=')
-  only_spaces_are_trimmed(key)
-  if after_key is some(value) { only_spaces_are_trimmed(value) }
-}
-
-proof fn only_spaces_are_trimmed(text: [u8]) {
-  claim every byte in text { byte <= ' ' or text.trim().has(byte) }
-  claim if text.last() is some(last) and last > ' ' { text.trim().last() == some(last) }
 }
