@@ -39,19 +39,38 @@ A 128x128 grid takes about a million steps a second. The search runs the pattern
 
 ## What's proved
 These hold for every rule, grid and height.
+
+**Running**
 - Shifting a row moves each cell one column, carries the edge cell around, and keeps the number of live cells.
 - A step gives each cell the state that the rule gives it from its eight neighbors, with all four edges wrapped.
-- A grid's population is the number of its live cells.
 - If the search finds preperiod p and period q, generation p equals generation p + q, and no pair with a smaller p or a smaller q does.
 - Given a step limit, the search ends, and it finds nothing just when all the generations up to the limit are different.
 - Skipping laps gives the same grid as taking every step.
-- `find` prints exactly the report above: the pair that the search found, and then the population of each generation from p to p + q - 1, in order. Or else it says that no repeat was found.
-- `show` prints exactly the generation that was asked for, with its population.
-- A pattern, whether a picture or RLE, is accepted just when it's well formed and fits the grid. The grid then has every cell of it, in the middle, and nothing else.
+
+**Rules**
 - A rule is accepted just when it's a B half and an S half with digits from 0 to 8, in either order and either case, with or without the slash. Its sets are then exactly the digits that were written.
 - The canonical form is `B`, the birth counts in rising order, `/S`, and the survival counts in rising order, each count once.
 - A rule's canonical form reads back as that rule, so different rules never print alike. A rule is stored as just its two sets, so those with the same sets are the same rule.
 
+**Patterns**
+- A picture or RLE is accepted just when it's well formed and fits the grid. The grid then has every live cell of it, in the middle, and no others.
+- An RLE header's line that's accepted has no `$` or `!`, and doesn't end in `b` or `o`.
+
+**Reports**
+
+These are about a command that runs to its end, with the rule, pattern and options that it was given. Each prints its report and nothing else.
+- A population is the number of live cells in the grid.
+- `find` prints the pair that the search found, and then the population of each generation from p to p + q - 1, in order. Or else it says that no repeat was found.
+- `show` prints the generation that was asked for, cell for cell, with its population.
+- `rule` prints the canonical form.
+
+## Where the proofs stop
+- They start from the parsed command line and the pattern's text, and end at the bytes that are handed to standard output. They rely on Stet's standard library, and say nothing about a run that's out of memory.
+- src/formats.stet defines "well formed", and which cells a text stands for. That it agrees with NOTES.md is only tested. So is its way of telling a header's rule from cells that were joined to it, beyond what's said above. NOTES.md has one case where the two can't be told apart.
+
 ## What's only tested
-- The reason and the line number that a refusal gives.
-- The command line and the exit codes. `find`'s whole report is compared with a cell-by-cell model that keeps every generation.
+- Parsing the command line, and reading the file or standard input.
+- That a command with good input runs to its end, and what happens when output is lost.
+- The exit codes, and the reason and line number that a refusal gives.
+
+The tests also compare both reports with a cell-by-cell model that keeps every generation, and damaged patterns with a separate, plain reader.

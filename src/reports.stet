@@ -1,4 +1,4 @@
-// Exactly what the commands have to print. The claims in main.stet say that they do.
+// Exactly what `find` and `show` have to print. The claims in main.stet say that they do.
 import ./rows { Row }
 import ./worlds { World }
 
