@@ -116,6 +116,10 @@ test "cells on the header's line are refused, and not passed over" {
   expect failure_of("x = 3, y = 3 bo$2bo$\n3o!", 9) == refusal(:bad_header, 1)
 }
 
+test "a dead cell and a count on the header's line are refused, and not passed over" {
+  expect failure_of("x = 3, y = 3, rule = B3/S23b2\no$2o$bo!", 9) == refusal(:after_header, 1)
+}
+
 test "a header may have a rule in another program's notation" {
   rest = each(
     "",
