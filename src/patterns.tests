@@ -1,5 +1,6 @@
 import ./model
 import ./plain_reader
+import ./rules
 
 fn picture_of(text: Str, height: Height) -> model.Picture {
   parse(text, height).map(row => rows.draw(row))
@@ -187,5 +188,47 @@ test "RLE whose line breaks are lost or changed keeps all its cells, or is refus
   for at in 0..=runs.size {
     text = "{header}{glue}{runs[..at]}\n{runs[at..]}"
     if read_or_none(text, 3) is some(grid) { expect grid == parse("O\n.OO\nOO", 3) }
+  }
+}
+
+type RunCount = Int where 1 <= it <= 12
+
+table Tag | symbol: Str {
+  dead    | "b"
+  live    | "o"
+  row_end | "$"
+}
+
+data Run { count: RunCount, tag: Tag }
+
+fn Run.spelling(self) -> Text { "{if @count == 1 { "" } else { "{@count}" }}{@tag.symbol}" }
+
+// Digits alone are left out, since they can't be told from the header's own. See NOTES.md.
+test "whatever runs are joined to a header, it's refused" (rule: rules.Rule, drawn: List<Run>) {
+  (birth, some(survival)) = rule.canonical().cut('/') else panic("a rule has a slash")
+  spelling = each(
+    "{birth}/{survival}",
+    "{survival}/{birth}",
+    "{birth}{survival}",
+    "{survival}{birth}",
+    "{survival[1..]}/{birth[1..]}",
+    "Seeds",
+    "B3/S23:T8,8",
+    "",
+  )
+  runs = drawn.first_items(5).map(run => run.spelling()).join("") + "!"
+  for ending in ["", ",", ", rule = {spelling}", ", rule = {spelling.lower_ascii()}"] {
+    header = "x = 0, y = 0{ending}"
+
+    // On its own line it's accepted, unless it's one such as s23/b, which ends as a cell would.
+    if not header.ends_with("b") {
+      expect parse("{header}\n{runs}", 64) == parse("#C\n{runs}", 64)
+    }
+
+    for at in 1..=runs.size {
+      if runs[..at].bytes.all(byte => byte.is_digit()) { continue }
+      text = "{header}{runs[..at]}\n{runs[at..]}"
+      expect (text, failure_of(text, 64)?.line_number) == (text, some(1))
+    }
   }
 }
