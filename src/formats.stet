@@ -3,6 +3,7 @@
 part proofs/formats
 
 import ./rows { Row }
+import ./rules { Rule }
 
 // Each row has a symbol for each cell that's written in it. Only RLE has a header.
 pub spec data Pattern { rows: List<List<u8>>, header_width: Int = 0, header_height: Int = 0 }
@@ -144,15 +145,22 @@ pub spec fn size_of(name: [u8], field: [u8]) -> Int? {
   if size <= 1 << 56 { size } else { none }
 }
 
-// One word, which doesn't end as runs would.
+// One word, which doesn't end as runs would. Only a rule such as s23/b3 may end in b and digits.
 pub spec fn is_rule_name(word: [u8]) -> Bool {
   (every byte in word { byte > ' ' and byte != '$' and byte != '!' })
     and not word.ends_with("b")
+    and (not ends_in_b_and_digits(word) or any rule: Rule { rules.spells(word, rule) })
     and every at, byte in word {
       if byte == 'o' {
         any later in at + 1..word.size { word[later] is not '0'..='9' | 'b' }
       }
     }
+}
+
+pub spec fn ends_in_b_and_digits(word: [u8]) -> Bool {
+  any at, byte in word {
+    byte == 'b' and every later in at + 1..word.size { word[later] is '0'..='9' }
+  }
 }
 
 // The width and the height in a header such as `x = 3, y = 2, rule = Life`.

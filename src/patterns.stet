@@ -3,6 +3,7 @@ part proofs/patterns
 
 import ./formats { Pattern, Rle }
 import ./rows { Row }
+import ./rules
 
 pub type Height = Int where it >= 1, "has to be at least 1"
 
@@ -266,16 +267,18 @@ fn header_number(field: Str, name: Str) -> Size? {
   Size.of(try (try header_field(field, name)).parse_digits(10))
 }
 
+const digits = ascii_set("0123456789")
 const counts_and_dead_cells = ascii_set("0123456789b")
 
 // Other programs have many notations and names for a rule, so any word will do, unless it looks as
-// if a lost line break has joined runs to it.
+// if a lost line break has joined runs to it. In s23/b3, the b3 is the rule's own.
 fn may_hide_cells(rule: Str) -> Bool {
   claim result == not formats.is_rule_name(rule.bytes)
 
   rule.bytes.any(byte => byte <= ' ' or byte is '$' | '!')
     or rule.ends_with("b")
     or rule.trim_end_chars(counts_and_dead_cells).ends_with("o")
+    or rule.trim_end_chars(digits).ends_with("b") and not rules.is_valid(rule)
 }
 
 fn RleReader.read_runs(edit self, runs: [u8], so_far: ProofOnly<Rle>) {

@@ -1,6 +1,5 @@
 import ./model
 import ./plain_reader
-import ./rules
 
 fn picture_of(text: Str, height: Height) -> model.Picture {
   parse(text, height).map(row => rows.draw(row))
@@ -154,13 +153,14 @@ const samples: List<Text> = [
   "#C a\nx = 12, y = 3\n12o2$\nbo!",
   "x = 3, y = 3, rule = B3/S23\r\nbo$2bo$\r\n3o! a",
   "!a\n.O\n\n*O",
+  "x=1,y=1,rule=s23/b3\no!",
 ]
 
 test "a damaged pattern is read as the plain reader reads it, or refused by both" (
   position: u8,
   byte: u8?,
 ) {
-  var bytes = copy samples[each(0..3)].bytes
+  var bytes = copy samples[each(0..samples.size)].bytes
   index = Int(position) % bytes.size
   if byte is some(new) { bytes[index] = new } else { bytes.truncate(index) }
   text = bytes.utf8_lossy()
@@ -168,7 +168,7 @@ test "a damaged pattern is read as the plain reader reads it, or refused by both
 }
 
 test "so is one with any symbol dropped, added or changed" {
-  sample = samples[each(0..3)]
+  sample = samples[each(0..samples.size)]
   for at in 0..sample.size {
     for symbol in [
       "", "0", "9", "b", "o", "$", "!", "#", "x", ",", "=", ".", "O", " ", "\r", "\n",

@@ -79,6 +79,7 @@ fn header_size(line: Str) -> (Int, Int)? {
     last_runs = rule[rule.trim_end_chars(run_symbols).size..]
     if rule.bytes.any(byte => byte <= ' ' or "$!".has(byte)) { return none }
     if last_runs.has('o') or last_runs.ends_with("b") { return none }
+    if last_runs.has('b') and not is_survival_then_birth(rule) { return none }
   }
 
   width = try (try value_of("x", fields[0])).parse_digits(10)
@@ -87,6 +88,11 @@ fn header_size(line: Str) -> (Int, Int)? {
 }
 
 const run_symbols = ascii_set("0123456789bo")
+
+fn is_survival_then_birth(rule: Str) -> Bool {
+  letters = rule.lower_ascii().replace("/b", "b").bytes.filter(byte => byte is not '0'..='8')
+  rule.lower_ascii().starts_with("s") and letters == "sb".bytes
+}
 
 fn value_of(name: Str, field: Str) -> Text? {
   after_name = try field.trim().strip_prefix(name)

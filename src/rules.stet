@@ -76,6 +76,13 @@ pub fn parse(text: Str) -> Rule {
   rule
 }
 
+pub fn is_valid(text: Str) -> Bool {
+  claim result == any rule: Rule { spells(text.bytes, rule) }
+
+  _ = parse(text) catch _ { return false }
+  true
+}
+
 // Splits a rule at its slash, or else before its second letter.
 fn halves(text: [u8]) -> ([u8], [u8])? {
   if text.find('/') is some(slash) { return (text[..slash], text[slash + 1..]) }
