@@ -141,6 +141,11 @@ test "a comment that ends with a lone CR doesn't swallow the next row" {
   expect parse(each("#N Dot\r\r\no!", "!Dot\r\r\nO", "o! a\rdot"), 1) == parse("O", 1)
 }
 
+test "a comment that ends with a Unicode line separator doesn't swallow the next row" {
+  expect failure_of(each("#N Glider\u{2028}bo$\n2bo$3o!", "!Glider\u{2028}.O.\n..O\nOOO"), 9)
+    == refusal(:bad_line_end, 1)
+}
+
 fn read_or_none(text: Str, height: Height) -> List<Row>? {
   parse(text, height) catch _ { return none }
 }
