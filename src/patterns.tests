@@ -237,3 +237,33 @@ test "whatever runs are joined to a header, it's refused" (rule: rules.Rule, dra
     }
   }
 }
+
+// Unicode's list of the characters that always break a line.
+const line_breaks: List<Text> = [
+  "\n",
+  "\r\n",
+  "\r",
+  "\u{b}",
+  "\u{c}",
+  "\u{85}",
+  "\u{2028}",
+  "\u{2029}",
+]
+
+test "whichever way each line is broken, a pattern keeps all its cells or is refused" {
+  lines: [Str; 5] = each(
+    ["!Glider", ".O.", "!between rows", "..O", "OOO"],
+    ["#N Glider", "x = 3, y = 3, rule = B3/S23", "bo$", "#C between rows", "2bo$3o!"],
+    ["#N Glider", "bo$", "2bo$", "#C between rows", "3o!"],
+  )
+  var texts: List<Text> = [lines[0]]
+  for line in lines[1..] {
+    texts = texts.flat_map(text => line_breaks.map(line_break => "{text}{line_break}{line}"))
+  }
+
+  for text in texts {
+    if read_or_none(text, 3) is some(grid) {
+      expect (text, grid) == (text, parse(".O.\n..O\nOOO", 3))
+    }
+  }
+}
