@@ -20,7 +20,7 @@
 - Rules with B0 run as written, so an empty grid fills.
 - `--height` is required. Only memory limits it, and a generation or a step limit may be up to 2^63 - 1.
 - A pattern that starts with `.`, `O`, `*` or `!` is a picture, and any other is RLE.
-- A pattern's lines end with LF or CR LF. A comment line with a lone CR inside it is refused, since cells may follow that.
+- A pattern's lines end with LF or CR LF. A comment line with any other line break inside it is refused, since cells may follow that. Those are a lone CR, a vertical tab, a form feed, U+0085, U+2028 and U+2029.
 - In a picture, a line that starts with `!` is a comment, a short line ends in dead cells, and a blank line is a dead row unless no cells follow it. A picture with no cells at all is refused.
 - RLE needs its closing `!`, but no header. It has only two states, `b` and `o`. Whatever follows the `!` is a comment.
 - In RLE, a line that starts with `#` is a comment, and spaces may come between runs. A run's count is from 1 to 2^56, and a line break may split it. More than 2^56 row ends in all are refused, even if no cells follow them.

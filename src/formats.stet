@@ -62,9 +62,19 @@ pub spec fn picture_rows(lines: [Str]) -> List<List<u8>> {
   picture_rows(lines[..lines.size - 1]) + if last.starts_with("!") { [] } else { [last.trim_end()] }
 }
 
+// Whether a comment is free of the characters besides LF that Unicode counts as line breaks.
+pub spec fn is_one_line(comment: [u8]) -> Bool {
+  not (comment.contains("\r")
+    or comment.contains("\u{b}")
+    or comment.contains("\u{c}")
+    or comment.contains("\u{85}")
+    or comment.contains("\u{2028}")
+    or comment.contains("\u{2029}"))
+}
+
 pub spec fn is_picture_line(line: Str) -> Bool {
   if line.starts_with("!") {
-    not line.trim_end().has('\r')
+    is_one_line(line.trim_end())
   } else {
     every symbol in line.trim_end() { symbol is '.' | 'O' | '*' }
   }
@@ -183,7 +193,7 @@ pub spec fn Rle.pattern(self) -> Pattern {
 
 // Whether there's nothing wrong with it so far.
 pub spec fn Rle.is_sound(self) -> Bool {
-  (every comment in @comments { not comment.has('\r') })
+  (every comment in @comments { is_one_line(comment) })
     and (if @header is some(line) { header_size(line) is not none } else { true })
     and are_runs(@runs)
     and @rows().size - 1 <= 1 << 56

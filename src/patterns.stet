@@ -11,7 +11,7 @@ pub table Problem | message: LogLine {
   no_rows         | "the pattern is blank; for an empty grid, write one dot"
   too_wide        | "the pattern is wider than 128 columns"
   too_tall        | "the pattern is taller than the grid; raise --height"
-  bad_line_end    | "a line has to end with LF or CR LF, and not with CR alone"
+  bad_line_end    | "a line has to end with LF or CR LF, and not with CR alone or another kind of break"
   bad_picture     | "a picture has only . for a dead cell, and O or * for a live one"
   bad_header      | "an RLE header looks like x = 3, y = 2"
   after_header    | "an RLE header ends with its size or its rule, and the cells start on the next line"
@@ -118,9 +118,14 @@ fn Canvas.centered(self) -> List<Row> {
   grid
 }
 
-// An editor may show a lone CR as a line break, and then the cells after it would be lost unseen.
+// An editor may show any of these as a line break, and then the cells after it in a comment would
+// be lost unseen.
+const other_line_breaks: [Str; 6] = ["\r", "\u{b}", "\u{c}", "\u{85}", "\u{2028}", "\u{2029}"]
+
 fn check_comment(line: Str) {
-  if line.has('\r') { fail Problem.bad_line_end }
+  claim succeeds == formats.is_one_line(line.bytes)
+
+  if other_line_breaks.any(line_break => line.contains(line_break)) { fail Problem.bad_line_end }
 }
 
 // Reads the plaintext format, which has a line for each row, and comments that start with a !.

@@ -19,7 +19,7 @@ pub fn read(text: Str, height: Int) -> Picture? {
 fn picture_box(lines: [Str]) -> Picture? {
   var box = Picture()
   for line in lines {
-    if line.trim_end().has('\r') { return none }
+    if has_line_break(line.trim_end()) { return none }
     if not line.starts_with("!") { box.push(line.trim_end().replace("*", "O")) }
   }
 
@@ -34,7 +34,7 @@ fn rle_box(lines: [Str]) -> Picture? {
     line = untrimmed.trim()
     if runs.has('!') { break }
     if line.starts_with("#") {
-      if line.has('\r') { return none }
+      if has_line_break(line) { return none }
     } else if line.starts_with("x") and size is none and runs.is_empty() {
       size = try header_size(line)
     } else {
@@ -50,6 +50,10 @@ fn rle_box(lines: [Str]) -> Picture? {
   // A box of no rows has no row to carry its width.
   if width > 128 { return none }
   box.map(row => row.pad_end(width, '.'))
+}
+
+fn has_line_break(line: Str) -> Bool {
+  line.char_list().any(char => Int(char) is 0x0a..=0x0d | 0x85 | 0x2028 | 0x2029)
 }
 
 fn drawn(runs: Str) -> Picture? {
