@@ -18,6 +18,9 @@ expect_line() {
 
 echo 'bo$2bo$3o!' > glider.rle
 
+expect_exit 0 out find --help
+expect_line 'usage: torus find [options] RULE PATTERN'
+
 expect_exit 0 out rule s32b3
 expect_line B3/S23
 
@@ -31,6 +34,8 @@ if [ -w /dev/full ]; then
   expect_exit 3 /dev/full find B3/S23 glider.rle --height 8 --max-steps 1
   expect_exit 3 /dev/full show B3/S23 glider.rle --height 8
   expect_exit 3 /dev/full rule B3/S23
+  expect_exit 3 /dev/full --help
+  for command in find show rule; do expect_exit 3 /dev/full "$command" --help; done
 fi
 
 # A long cycle: the glider takes 4 steps a cell, and is home after 128 * 127 cells.
