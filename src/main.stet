@@ -181,9 +181,18 @@ fn run(command: Command) -> u8 {
   0
 }
 
+fn run_command_line() -> u8 {
+  command = cli.read<Command>("torus", prints_help: false) catch e {
+    if e.reason is not :help { return cli.report(e) }
+    for line in e.help { print("{line.unquoted()}\n") }
+    return 0
+  }
+
+  run(command)
+}
+
 fn main() -> u8 {
-  command = cli.read<Command>("torus") catch e { return cli.report(e) }
-  run(command) catch e {
+  run_command_line() catch e {
     match e {
       OutputLost(lost) => io.report(3, "torus: {lost.cause}")
       io.Error(reason) => io.report(2, "torus: {reason}")
