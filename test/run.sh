@@ -29,6 +29,18 @@ expect_line 'no repeat found by generation 511'
 
 expect_exit 2 out find B3/S23 missing.rle --height 8
 
+# A comment may be in any encoding, such as Latin-1, and a stray byte can't swallow its line's end.
+printf '#O Ren\351\nbo$2bo$3o!\n' > latin1.rle
+expect_exit 0 out find B3/S23 latin1.rle --height 8
+expect_line 'period: 512'
+
+# No machine has room for this grid.
+expect_exit 102 out find B3/S23 glider.rle --height 9223372036854775807
+
+# A reader that stops early ends the program, as it does any other in a pipeline.
+{ "$PROGRAM" show B3/S23 glider.rle --height 100000 || echo $? > code; } | head -n 1 > out
+test "$(cat code)" = 141
+
 if [ -w /dev/full ]; then
   expect_exit 3 /dev/full find B3/S23 glider.rle --height 8
   expect_exit 3 /dev/full find B3/S23 glider.rle --height 8 --max-steps 1
