@@ -4,7 +4,10 @@
 - **What does the step limit count?** SPEC.md doesn't say. Here it counts generations of the pattern, and not the search's own work: with a limit of N, a cycle is reported exactly when preperiod + period <= N. There's no limit unless one is given.
 - **Is a pattern that has only moved a repeat?** Here it isn't, since SPEC.md says "cell for cell". A glider repeats when it has gone around the torus and is back where it began.
 - **Who are a cell's neighbors on a grid of height 1 or 2?** There the row above is also the row below. Each of the eight directions is counted, so one cell can count more than once, as if the grid tiled the plane.
-- **Where does an RLE header's rule end?** It isn't run, and other programs write rules in many ways, so any one word is taken for a rule. The word is refused if it may have cells joined to it: if it has a `$` or a `!`, ends in `b`, ends in an `o` that only digits and `b`s follow, or ends in a `b` and digits without being a rule such as `s23/b3`. A count that's joined to it can't be told from the rule's own digits, so `rule = B3/S232` and then `o!` is one cell.
+- **Where does an RLE header's rule end?** It isn't run, and other programs write rules in many ways, so any one word is taken for a rule. The word is refused if it may have cells joined to it: if it has a `$` or a `!`, ends in `b`, ends in an `o` that only digits and `b`s follow, or ends in a `b` and digits without being a rule such as `s23/b3`.
+- **Should an RLE header's size have to match its cells?** Here it needn't, since a header may give a margin. But a count that's joined to a header can't be told from the header's own digits, so it's lost with no warning: `rule = B3/S232` and then `o!` is one cell, and so is `x = 2, y = 12` and then `o!`. Requiring a match would catch some of these, and refuse every pattern with a margin.
+- **Should a picture that `show` printed be checked when it's read back?** Here it isn't. A picture has no mark at its end, so one that's cut short is run as a smaller pattern, with no warning. It could be refused if its cells don't add up to the population in its first line, but so would one that was edited by hand.
+- **Should a second pattern in a file be refused?** Here it isn't. After RLE it's a comment, as in other programs, so only the first is run. Two pictures are run as one, the first above the second.
 
 ## Rules that must always hold
 1. Shifting a row by one column carries the edge cell around to the other side. No live cell is lost or created.

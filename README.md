@@ -33,7 +33,7 @@ A chaotic rule may not repeat in your lifetime, so give a survey `--max-steps N`
 
 A pattern is a file, or `-` for standard input. It's either RLE or a plaintext picture, with `.` for a dead cell and `O` or `*` for a live one. It's put in the middle of the grid. The rule on the command line is the one that runs, whatever an RLE header says.
 
-The exit code is 0 for an answer, 1 if `find` reached its limit, 2 for bad input, 3 if output was lost, and 102 if the grid needs more memory than the system will give.
+The exit code is 0 for an answer, 1 if `find` reached its limit, 2 for bad input, 3 if output was lost, and 102 if the grid needs more memory than the system will give. A reader that stops early, as `head` does, ends the program quietly with 141.
 
 A 128x128 grid takes about a million steps a second. The search runs the pattern a few times over in place of storing its history, so its memory doesn't grow with the period.
 
@@ -66,11 +66,11 @@ These are about a command that runs to its end, with the rule, pattern and optio
 
 ## Where the proofs stop
 - They start from the parsed command line and the pattern's text, and end at the bytes that are handed to standard output. They rely on Stet's standard library, and say nothing about a run that's out of memory.
-- src/formats.stet defines "well formed", and which cells a text stands for. That it agrees with NOTES.md is only tested. So is its way of telling a header's rule from cells that were joined to it, beyond what's said above. NOTES.md has one case where the two can't be told apart.
+- src/formats.stet defines "well formed", and which cells a text stands for. That it agrees with NOTES.md is only tested. So is its way of telling a header's rule from cells that were joined to it, beyond what's said above. NOTES.md says how a count that's joined to a header, or the end of a picture that's cut short, can be lost unnoticed.
 
 ## What's only tested
 - Parsing the command line, and reading the file or standard input.
-- That a command with good input runs to its end, and what happens when output is lost.
+- That a command with good input runs to its end, that `show` does skip laps, and what happens when output is lost.
 - The exit codes, and the reason and line number that a refusal gives.
 
 The tests also compare both reports with a cell-by-cell model that keeps every generation, and damaged patterns with a separate, plain reader.
