@@ -181,6 +181,8 @@ fn run(command: Command) -> u8 {
   0
 }
 
+// The help is printed here and not by `cli.read`, so that losing it is like losing any other
+// output.
 fn run_command_line() -> u8 {
   command = cli.read<Command>("torus", prints_help: false) catch e {
     if e.reason is not :help { return cli.report(e) }
