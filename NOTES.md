@@ -1,13 +1,7 @@
 # Notes
 
 ## Open questions
-- **What does the step limit count?** SPEC.md doesn't say. Here it counts generations of the pattern, and not the search's own work: with a limit of N, a cycle is reported exactly when preperiod + period <= N. There's no limit unless one is given.
-- **Is a pattern that has only moved a repeat?** Here it isn't, since SPEC.md says "cell for cell". A glider repeats when it has gone around the torus and is back where it began.
-- **Who are a cell's neighbors on a grid of height 1 or 2?** There the row above is also the row below. Each of the eight directions is counted, so one cell can count more than once, as if the grid tiled the plane.
-- **Where does an RLE header's rule end?** It isn't run, and other programs write rules in many ways, so any one word is taken for a rule. The word is refused if it may have cells joined to it: if it has a `$` or a `!`, ends in `b`, ends in an `o` that only digits and `b`s follow, or ends in a `b` and digits without being a rule such as `s23/b3`.
-- **Should an RLE header's size have to match its cells?** Here it needn't, since a header may give a margin. But a count that's joined to a header can't be told from the header's own digits, so it's lost with no warning: `rule = B3/S232` and then `o!` is one cell, and so is `x = 2, y = 12` and then `o!`. Requiring a match would catch some of these, and refuse every pattern with a margin.
-- **Should a picture that `show` printed be checked when it's read back?** Here it isn't. A picture has no mark at its end, so one that's cut short is run as a smaller pattern, with no warning. It could be refused if its cells don't add up to the population in its first line, but so would one that was edited by hand.
-- **Should a second pattern in a file be refused?** Here it isn't. After RLE it's a comment, as in other programs, so only the first is run. Two pictures are run as one, the first above the second.
+None.
 
 ## Rules that must always hold
 1. Shifting a row by one column carries the edge cell around to the other side. No live cell is lost or created.
@@ -17,15 +11,49 @@
 5. The generation and the populations that are printed are the ones that I'd get by taking every step.
 6. However I spell a rule, it prints back in one form, and two rules with the same birth and survival sets are the same rule.
 7. My pattern is run as I wrote it, or else refused. It's never cropped or folded to fit.
+8. Every row of a survey says what `find` would say of that rule and pattern with that height and limit. For a seed, the pattern is what `soup` prints.
+9. Each rule that I asked for is run on each pattern exactly once, and no other rule is. A tally counts each run in exactly one row.
+10. A seed, size and density always give the same soup.
 
 ## Other rules
+### Running
+- The step limit counts generations of the pattern, and not the search's own work: with a limit of N, a cycle is reported exactly when preperiod + period <= N. `find` has no limit unless one is given.
+- A pattern that has only moved isn't a repeat. A glider repeats when it has gone around the torus and is back where it began.
+- On a grid of height 1 or 2, the row above is also the row below. Each of the eight directions is counted, so one cell can count more than once, as if the grid tiled the plane.
 - A rule has a B half and an S half, in either order and either case, with or without the slash. Digits may repeat, and a half may have none. The bare form 23/3 is refused, since programs disagree on which half comes first.
 - Rules with B0 run as written, so an empty grid fills.
 - `--height` is required. Only memory limits it, and a generation or a step limit may be up to 2^63 - 1.
+
+### Patterns
 - A pattern that starts with `.`, `O`, `*` or `!` is a picture, and any other is RLE.
 - A pattern's lines end with LF or CR LF. A comment line with any other line break inside it is refused, since cells may follow that. Those are a lone CR, a vertical tab, a form feed, U+0085, U+2028 and U+2029.
 - In a picture, a line that starts with `!` is a comment, a short line ends in dead cells, and a blank line is a dead row unless no cells follow it. A picture with no cells at all is refused.
+- A picture isn't checked against the population in its first line, even if `show` printed it. It has no mark at its end, so one that's cut short is run as a smaller pattern, with no warning.
 - RLE needs its closing `!`, but no header. It has only two states, `b` and `o`. Whatever follows the `!` is a comment.
 - In RLE, a line that starts with `#` is a comment, and spaces may come between runs. A run's count is from 1 to 2^56, and a line break may split it. More than 2^56 row ends in all are refused, even if no cells follow them.
 - An RLE header has its line to itself, and has `x`, `y`, an optional `rule` and nothing else.
+- Any one word is taken for a header's rule, unless it may have cells joined to it. It's refused if it has a `$` or a `!`, ends in `b`, ends in an `o` that only digits and `b`s follow, or ends in a `b` and digits without being a rule such as `s23/b3`.
+- An RLE header's size needn't match its cells, since it may give a margin. So a count that's joined to a header is read as the header's own digits, with no warning: `rule = B3/S232` and then `o!` is one cell, and so is `x = 2, y = 12` and then `o!`.
+- A second pattern in a file isn't refused. After RLE it's a comment, so only the first is run. Two pictures are run as one, the first above the second.
 - What's centered is the box of all the cells that a pattern writes, dead ones included, enlarged to an RLE header's size. That box has to fit the grid. An odd spare row or column goes below or to the right.
+
+### Soups
+- A seed is from 0 to 2^63 - 1, a soup's width from 1 to 128, and its density from 0 to 100. Its height is at least 1, and has no other limit in `soup`.
+- Each cell, in reading order, takes the next output of SplitMix64, and is live if that output mod 100 is less than the density. The state starts as the seed. For each output, modulo 2^64:
+
+      state = state + 0x9E3779B97F4A7C15
+      z = (state xor (state >> 30)) * 0xBF58476D1CE4E5B9
+      z = (z xor (z >> 27)) * 0x94D049BB133111EB
+      output = z xor (z >> 31)
+
+- The numbers in `--size` and `--seeds` are plain decimal digits, and the `x` is lower case.
+
+### Surveys
+- A list of rules has no spaces and no blank items. One bad rule or one range with no rules in it refuses the whole list.
+- Exactly one of PATTERN and `--seeds` is given. `--size` and `--density` are refused with a PATTERN, even at their default values.
+- An option that's given twice takes its last value, as in the other commands. So a second `--seeds` replaces the first.
+- A soup that's taller than the grid is refused, even if its rows are dead.
+- Bad input is refused before anything is printed.
+- A run's row is written when the run ends, and a tally's rows when their rule's last run ends, even into a pipe or a file.
+- A cycle that only passes through the empty grid, as one may under B0, is tallied by its period and not as `empty`.
+- Memory doesn't grow with the number of seeds, apart from a tally's rows.
