@@ -31,6 +31,14 @@ A chaotic rule may not repeat in your lifetime, so give a survey `--max-steps N`
     $ out/torus rule s32b63
     B36/S23
 
+`soup` prints a random picture, which is always the same for a seed, size and density. The size is 16x16 and the density 50 percent, unless you give others.
+
+    $ out/torus soup 9 --size 5x3 --density 40
+    !soup 9, 5x3, density 40
+    OOO.O
+    ...O.
+    O...O
+
 A pattern is a file, or `-` for standard input. It's either RLE or a plaintext picture, with `.` for a dead cell and `O` or `*` for a live one. It's put in the middle of the grid. The rule on the command line is the one that runs, whatever an RLE header says.
 
 The exit code is 0 for an answer, 1 if `find` reached its limit, 2 for bad input, 3 if output was lost, and 102 if the grid needs more memory than the system will give. A reader that stops early, as `head` does, ends the program quietly with 141.

@@ -9,6 +9,7 @@ import ./patterns { Height }
 import ./rows
 import ./reports
 import ./rules
+import ./soups { Density, Dimensions, Seed, Soup }
 import ./worlds { Steps, World }
 
 // Runs a cellular automaton on a torus that's 128 columns wide.
@@ -20,6 +21,7 @@ type Command =
   | find(rule: Text, pattern: cli.FileOrDash, Find)
   | show(rule: Text, pattern: cli.FileOrDash, Show)  // print one generation
   | rule(rule: Text)                                 // print a rule in its canonical form
+  | soup(seed: Seed, SoupOptions)                    // print a random picture
 
 data Find {
   height: Height,     // the number of rows in the grid
@@ -31,6 +33,11 @@ data Show {
   generation: Steps = 0,  // the generation to print
 }
 
+data SoupOptions {
+  size: Dimensions = soups.default_size,     // the soup's width and height
+  density: Density = soups.default_density,  // the percent chance that a cell is alive
+}
+
 Command is cli.Cli
 
 Find is cli.Cli {
@@ -40,6 +47,8 @@ Find is cli.Cli {
 Show is cli.Cli {
   height as "-H --height ROWS", generation as "-g --generation N"
 }
+
+SoupOptions is cli.Cli { size as "--size WxH", density as "--density D" }
 
 fn load(rule_text: Str, pattern: cli.FileOrDash, height: Height) -> World {
   claim if succeeds {
@@ -137,6 +146,12 @@ fn print_grid(grid: [rows.Row]) {
   write(add => for row in grid { add("{rows.draw(row)}\n") })
 }
 
+// A soup may be too tall to hold, so it's printed a row at a time.
+fn print_soup(soup: Soup) {
+  print("{soup.title()}\n")
+  write(add => for y in 0..soup.size.height { add("{soup.line(y)}\n") })
+}
+
 // The claims say that each command prints the report for the rule, pattern and options it was
 // given.
 fn run(command: Command) -> u8 {
@@ -176,6 +191,7 @@ fn run(command: Command) -> u8 {
     }
     :show(rule, pattern, options) => show(load(rule, pattern, options.height), options.generation)
     :rule(text) => print("{rules.parse(text).canonical()}\n")
+    :soup(seed, options) => print_soup(Soup { seed, size: options.size, density: options.density })
   }
 
   0

@@ -59,6 +59,25 @@ pub fn soup(seed: u32, height: Int, tile_width: Int) -> Picture {
   picture
 }
 
+// The rows that `soup` should print.
+pub fn seeded_soup(seed: Int, width: Int, height: Int, density: Int) -> Picture {
+  var state = u64(seed), picture = List<Text>()
+  for _ in 0..height {
+    var line = ""
+    for _ in 0..width {
+      state = state +% 0x9E3779B97F4A7C15
+      var z = (state ^ (state >> 30)) *% 0xBF58476D1CE4E5B9
+      z = (z ^ (z >> 27)) *% 0x94D049BB133111EB
+      output = z ^ (z >> 31)
+      line.push(if Int(output % 100) < density { 'O' } else { '.' })
+    }
+
+    picture.push(line)
+  }
+
+  picture
+}
+
 pub fn grid_of(picture: Picture) -> List<u128.U128> { picture.map(line => word_of(line)) }
 
 fn word_of(line: Str) -> u128.U128 {
