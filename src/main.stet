@@ -8,12 +8,15 @@ import ./formats
 import ./patterns { Height }
 import ./rows
 import ./reports
-import ./rules
+import ./rule_lists
+import ./rules { Rule }
 import ./soups { Density, Dimensions, Seed, Soup }
+import ./surveys { Survey }
 import ./worlds { Steps, World }
 
 // Runs a cellular automaton on a torus that's 128 columns wide.
 // RULE is in birth/survival notation, such as B3/S23.
+// RULES is rules and ranges joined by commas, such as B2/S,B3/S2..B36/S23.
 // PATTERN is a file with RLE or a picture of dots and O's, or - for standard input.
 // The exit code is 1 if `find` reaches its limit, 2 for bad input, and 3 if output is lost.
 type Command =
@@ -22,6 +25,8 @@ type Command =
   | show(rule: Text, pattern: cli.FileOrDash, Show)  // print one generation
   | rule(rule: Text)                                 // print a rule in its canonical form
   | soup(seed: Seed, SoupOptions)                    // print a random picture
+  // run many rules, and print a table of their cycles
+  | survey(rules: Text, pattern: cli.FileOrDash, SurveyOptions)
 
 data Find {
   height: Height,     // the number of rows in the grid
@@ -38,6 +43,11 @@ data SoupOptions {
   density: Density = soups.default_density,  // the percent chance that a cell is alive
 }
 
+data SurveyOptions {
+  height: Height,    // the number of rows in the grid
+  max_steps: Steps,  // give up on a run if generations 0 to N are all different
+}
+
 Command is cli.Cli
 
 Find is cli.Cli {
@@ -49,6 +59,10 @@ Show is cli.Cli {
 }
 
 SoupOptions is cli.Cli { size as "--size WxH", density as "--density D" }
+
+SurveyOptions is cli.Cli {
+  height as "-H --height ROWS", max_steps as "-n --max-steps N"
+}
 
 fn load(rule_text: Str, pattern: cli.FileOrDash, height: Height) -> World {
   claim if succeeds {
@@ -152,6 +166,16 @@ fn print_soup(soup: Soup) {
   write(add => for y in 0..soup.size.height { add("{soup.line(y)}\n") })
 }
 
+fn load_survey(pattern: cli.FileOrDash, options: SurveyOptions) -> Survey {
+  Survey { grid: patterns.parse(read_text(pattern), options.height), limit: options.max_steps }
+}
+
+// Each row is a write of its own, so that it's seen as soon as its run ends.
+fn print_runs(survey: Survey, chosen: [Rule]) {
+  print(surveys.heading)
+  for rule in chosen { print(survey.row(rule)) }
+}
+
 // The claims say that each command prints the report for the rule, pattern and options it was
 // given.
 fn run(command: Command) -> u8 {
@@ -192,6 +216,10 @@ fn run(command: Command) -> u8 {
     :show(rule, pattern, options) => show(load(rule, pattern, options.height), options.generation)
     :rule(text) => print("{rules.parse(text).canonical()}\n")
     :soup(seed, options) => print_soup(Soup { seed, size: options.size, density: options.density })
+    :survey(list, pattern, options) => {
+      chosen = rule_lists.parse(list)
+      print_runs(load_survey(pattern, options), chosen)
+    }
   }
 
   0
@@ -215,6 +243,7 @@ fn main() -> u8 {
       OutputLost(lost) => io.report(3, "torus: {lost.cause}")
       io.Error(reason) => io.report(2, "torus: {reason}")
       rules.BadRule(reason) => io.report(2, "torus: {reason}")
+      rule_lists.EmptyRange(reason) => io.report(2, "torus: {reason}")
       patterns.BadPattern(reason) => io.report(2, "torus: {reason}")
     }
   }

@@ -223,3 +223,56 @@ test "soup refuses numbers that are out of range" with scenarios {
     expect run_command("soup {arguments}") == refusal("{message} (see --help)")
   })
 }
+
+// A survey's table, from lines that have a space for each tab.
+fn tabbed(lines: [Str]) -> CommandResult {
+  CommandResult { stdout: printed(lines).stdout.replace(" ", "\t") }
+}
+
+test "survey runs each rule once on a pattern" with scenarios {
+  with_tool(() => {
+    expect run_command(
+      "survey s32b63,B3/S2..B36/S23,b3s23,B3/S - --height 16 --max-steps 11",
+      input: "OOO\n.O.\n",
+    )
+      == tabbed([
+        "rule seed preperiod period min max",
+        "B3/S - 3 1 0 0",
+        "B3/S2 - 4 1 0 0",
+        "B3/S23 - 9 2 12 12",
+        "B36/S2 - 4 1 0 0",
+        "B36/S23 - - - - -",
+      ])
+  })
+}
+
+test "a survey's min and max cover the whole lap, and nothing before it" with scenarios {
+  (rule, pattern, row) = each(
+    ("B3/S23", "OO\nO\n...O\n..OO", "B3/S23 - 0 2 6 8"),
+    ("B3/S23", "OO\nOO\n..OO\n..OO", "B3/S23 - 0 2 6 8"),
+    ("B3/S23", "OOOOOOOOOO", "B3/S23 - 2 15 12 40"),
+    ("B0/S", ".", "B0/S - 0 2 0 2048"),
+  )
+  with_tool(() => {
+    expect run_command("survey {rule} - -H 16 -n 17", input: pattern)
+      == tabbed(["rule seed preperiod period min max", row])
+  })
+}
+
+test "survey refuses bad input before it prints anything" with scenarios {
+  (arguments, message) = each(
+    (
+      "B3/S23,B36/S2..B3/S23 glider -H 16 -n 100",
+      "a range LOW..HIGH has no rules unless HIGH has all of LOW's counts",
+    ),
+    (
+      "B3/S23,B9/S glider -H 16 -n 100",
+      "a rule looks like B3/S23, with neighbor counts from 0 to 8",
+    ),
+    ("B3/S23 glider -H 2 -n 100", "line 3: the pattern is taller than the grid; raise --height"),
+    ("B3/S23 nowhere -H 16 -n 100", "\"nowhere\": no such file or folder"),
+    ("B3/S23 glider -H 16", "--max-steps is needed (see --help)"),
+    ("B3/S23 glider -n 100", "--height is needed (see --help)"),
+  )
+  with_tool(() => { expect run_command("survey {arguments}") == refusal(message) })
+}
