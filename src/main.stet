@@ -10,8 +10,8 @@ import ./rows
 import ./reports
 import ./rule_lists
 import ./rules { Rule }
-import ./soups { Density, Dimensions, Seed, Soup }
-import ./surveys { Survey }
+import ./soups { Density, Dimensions, Seed, Seeds, Soup }
+import ./surveys { Batch, Starts, Survey }
 import ./worlds { Steps, World }
 
 // Runs a cellular automaton on a torus that's 128 columns wide.
@@ -25,8 +25,8 @@ type Command =
   | show(rule: Text, pattern: cli.FileOrDash, Show)  // print one generation
   | rule(rule: Text)                                 // print a rule in its canonical form
   | soup(seed: Seed, SoupOptions)                    // print a random picture
-  // run many rules, and print a table of their cycles
-  | survey(rules: Text, pattern: cli.FileOrDash, SurveyOptions)
+  // run many rules on a pattern or on soups, and print a table
+  | survey(rules: Text, pattern: cli.FileOrDash?, SurveyOptions)
 
 data Find {
   height: Height,     // the number of rows in the grid
@@ -44,8 +44,11 @@ data SoupOptions {
 }
 
 data SurveyOptions {
-  height: Height,    // the number of rows in the grid
-  max_steps: Steps,  // give up on a run if generations 0 to N are all different
+  height: Height,     // the number of rows in the grid
+  max_steps: Steps,   // give up on a run if generations 0 to N are all different
+  seeds: Seeds?,      // run the soups of these seeds, or of just one, in place of a PATTERN
+  size: Dimensions?,  // each soup's width and height (16x16 by default)
+  density: Density?,  // the percent chance that a soup's cell is alive (50 by default)
 }
 
 Command is cli.Cli
@@ -61,7 +64,11 @@ Show is cli.Cli {
 SoupOptions is cli.Cli { size as "--size WxH", density as "--density D" }
 
 SurveyOptions is cli.Cli {
-  height as "-H --height ROWS", max_steps as "-n --max-steps N"
+  height as "-H --height ROWS",
+  max_steps as "-n --max-steps N",
+  seeds as "--seeds A..B",
+  size as "--size WxH",
+  density as "--density D"
 }
 
 fn load(rule_text: Str, pattern: cli.FileOrDash, height: Height) -> World {
@@ -166,14 +173,32 @@ fn print_soup(soup: Soup) {
   write(add => for y in 0..soup.size.height { add("{soup.line(y)}\n") })
 }
 
-fn load_survey(pattern: cli.FileOrDash, options: SurveyOptions) -> Survey {
-  Survey { grid: patterns.parse(read_text(pattern), options.height), limit: options.max_steps }
+fn load_starts(pattern: cli.FileOrDash?, options: SurveyOptions) -> Starts {
+  match (pattern, options.seeds) {
+    (some(source), none) => {
+      if options.size is not none or options.density is not none {
+        fail cli.invalid("torus", "--size and --density are only allowed with --seeds")
+      }
+
+      :pattern(patterns.parse(read_text(source), options.height))
+    }
+    (none, some(seeds)) => {
+      size = options.size else soups.default_size
+      density = options.density else soups.default_density
+      if size.height > options.height { fail patterns.BadPattern { problem: :too_tall } }
+      :soups(Batch { seeds, size, density, height: options.height })
+    }
+    else => fail cli.invalid("torus", "a survey needs either a PATTERN or --seeds, and not both")
+  }
 }
 
 // Each row is a write of its own, so that it's seen as soon as its run ends.
 fn print_runs(survey: Survey, chosen: [Rule]) {
   print(surveys.heading)
-  for rule in chosen { print(survey.row(rule)) }
+  seeds = survey.seeds()
+  for rule in chosen {
+    for seed in seeds.first..=seeds.last { print(survey.row(rule, seed)) }
+  }
 }
 
 // The claims say that each command prints the report for the rule, pattern and options it was
@@ -218,7 +243,8 @@ fn run(command: Command) -> u8 {
     :soup(seed, options) => print_soup(Soup { seed, size: options.size, density: options.density })
     :survey(list, pattern, options) => {
       chosen = rule_lists.parse(list)
-      print_runs(load_survey(pattern, options), chosen)
+      survey = Survey { starts: load_starts(pattern, options), limit: options.max_steps }
+      print_runs(survey, chosen)
     }
   }
 
@@ -241,6 +267,7 @@ fn main() -> u8 {
   run_command_line() catch e {
     match e {
       OutputLost(lost) => io.report(3, "torus: {lost.cause}")
+      cli.Error(usage) => cli.report(usage)
       io.Error(reason) => io.report(2, "torus: {reason}")
       rules.BadRule(reason) => io.report(2, "torus: {reason}")
       rule_lists.EmptyRange(reason) => io.report(2, "torus: {reason}")

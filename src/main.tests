@@ -259,6 +259,10 @@ test "a survey's min and max cover the whole lap, and nothing before it" with sc
   })
 }
 
+const too_tall: Str = "the pattern is taller than the grid; raise --height"
+const one_start: Str = "a survey needs either a PATTERN or --seeds, and not both (see --help)"
+const only_for_soups: Str = "--size and --density are only allowed with --seeds (see --help)"
+
 test "survey refuses bad input before it prints anything" with scenarios {
   (arguments, message) = each(
     (
@@ -273,6 +277,76 @@ test "survey refuses bad input before it prints anything" with scenarios {
     ("B3/S23 nowhere -H 16 -n 100", "\"nowhere\": no such file or folder"),
     ("B3/S23 glider -H 16", "--max-steps is needed (see --help)"),
     ("B3/S23 glider -n 100", "--height is needed (see --help)"),
+    ("B3/S23 --seeds 1..3 -H 15 -n 100", too_tall),
+    ("B3/S23 --seeds 1 --size 1x9223372036854775807 --density 0 -H 15 -n 100", too_tall),
+    ("B3/S23 -H 16 -n 100", one_start),
+    ("B3/S23 glider --seeds 1 -H 16 -n 100", one_start),
+    ("B3/S23 glider --size 16x16 -H 16 -n 100", only_for_soups),
+    ("B3/S23 glider --density 50 -H 16 -n 100", only_for_soups),
+    (
+      "B3/S23 --seeds 3..2 -H 16 -n 100",
+      "--seeds has to be A or A..B, from 0 to 2^63 - 1 and with A at most B (see --help)",
+    ),
   )
   with_tool(() => { expect run_command("survey {arguments}") == refusal(message) })
+}
+
+test "survey runs the soup of each seed" with scenarios {
+  with_tool(() => {
+    expect run_command("survey B3/S23 --seeds 8..13 --size 5x5 -H 8 -n 60") == tabbed([
+      "rule seed preperiod period min max",
+      "B3/S23 8 38 2 6 6",
+      "B3/S23 9 31 6 8 14",
+      "B3/S23 10 - - - -",
+      "B3/S23 11 48 1 6 6",
+      "B3/S23 12 2 1 0 0",
+      "B3/S23 13 44 2 9 9",
+    ])
+  })
+}
+
+// The last four fields of a survey's row, worked out from a report of `find`.
+fn fields_from(report: CommandResult) -> Text {
+  if report.exit_code == 1 { return "- - - -" }
+  numbers = report.stdout.lines()[2..].map(line => line.words().filter_map(word => word.to_int()))
+  lap = numbers[2].sorted()
+  "{numbers[0][0]} {numbers[1][0]} {lap[0]} {lap[lap.size - 1]}"
+}
+
+// Expects a survey to say what `find` says of each soup that `soup` prints.
+fn check_against_find(list: [Text], first: Seed, last: Seed, shape: Str, limits: Str) {
+  var lines: List<Text> = ["rule seed preperiod period min max"]
+  for rule in Set.of(list).keys().sorted() {
+    for seed in first..=last {
+      soup = run_command("soup {seed} {shape}").stdout
+      lines.push("{rule} {seed} {fields_from(run_command("find {rule} - {limits}", input: soup))}")
+    }
+  }
+
+  expect run_command("survey {list.join(",")} --seeds {first}..{last} {shape} {limits}")
+    == tabbed(lines.map(line => line[..]))
+}
+
+test "a survey's rows say what find says" (
+  rule: rules.Rule,
+  last: Seed,
+  width: soups.Width,
+  height: SmallHeight,
+  density: Density,
+  limit: FewSteps,
+) with scenarios {
+  with_tool(
+    () => check_against_find(
+      ["B3/S23", rule.canonical()],
+      max(last - 1, 0),
+      last,
+      "--size {width}x{height} --density {density}",
+      "-H 3 -n {limit}",
+    )
+  )
+}
+
+test "a survey has soup's defaults, and can end at the last seed" with scenarios {
+  last = Int.max_value()
+  with_tool(() => check_against_find(["B36/S125", "B3/S23"], last - 2, last, "", "-H 17 -n 400"))
 }

@@ -1,6 +1,6 @@
 // Random pictures, which a seed, a size and a density always repeat.
 import ./patterns { Height }
-import ./rows
+import ./rows { Row }
 
 pub type Seed = Int where it >= 0, "can't be negative"
 pub type Density = Int where 0 <= it <= 100, "has to be from 0 to 100"
@@ -27,6 +27,24 @@ pub Dimensions is FromText {
   }
 }
 
+// The seeds from `first` to `last`, both included.
+pub data Seeds { first: Seed, last: Seed } where first <= last
+
+pub Seeds is Shown {
+  fn text(self) -> Text { "{@first}..{@last}" }
+}
+
+pub Seeds is FromText {
+  misfit = "has to be A or A..B, from 0 to 2^63 - 1 and with A at most B"
+
+  fn read(text: Str) -> Seeds? {
+    (before, after) = text.cut_text("..")
+    first = try before.parse_digits(10)
+    last = try (after else before).parse_digits(10)
+    if first <= last { Seeds { first, last } } else { none }
+  }
+}
+
 pub data Soup { seed: Seed, size: Dimensions, density: Density }
 
 // The comment that starts the picture.
@@ -46,6 +64,15 @@ pub fn Soup.line(self, y: Int) -> Text {
   }
 
   line
+}
+
+// The soup is read from its picture, so that it's placed just as `find` would place it.
+pub fn Soup.grid(self, height: Height) -> List<Row> {
+  require @size.height <= height
+
+  var picture = "{@title()}\n"
+  for y in 0..@size.height { picture.add("{@line(y)}\n") }
+  patterns.parse(picture, height) catch _ { panic("a soup that fits the grid is a valid pattern") }
 }
 
 const gamma: u64 = 0x9E37_79B9_7F4A_7C15
