@@ -12,6 +12,7 @@ import ./rule_lists
 import ./rules { Rule }
 import ./soups { Density, Dimensions, Seed, Seeds, Soup }
 import ./surveys { Batch, Starts, Survey }
+import ./tallies
 import ./worlds { Steps, World }
 
 // Runs a cellular automaton on a torus that's 128 columns wide.
@@ -49,6 +50,7 @@ data SurveyOptions {
   seeds: Seeds?,      // run the soups of these seeds, or of just one, in place of a PATTERN
   size: Dimensions?,  // each soup's width and height (16x16 by default)
   density: Density?,  // the percent chance that a soup's cell is alive (50 by default)
+  tally: Bool,        // count each rule's runs by their outcome
 }
 
 Command is cli.Cli
@@ -201,6 +203,13 @@ fn print_runs(survey: Survey, chosen: [Rule]) {
   }
 }
 
+fn print_tallies(survey: Survey, chosen: [Rule]) {
+  print(tallies.heading)
+  for rule in chosen {
+    for group in tallies.tally(survey, rule) { print(tallies.row(survey, rule, group)) }
+  }
+}
+
 // The claims say that each command prints the report for the rule, pattern and options it was
 // given.
 fn run(command: Command) -> u8 {
@@ -244,7 +253,7 @@ fn run(command: Command) -> u8 {
     :survey(list, pattern, options) => {
       chosen = rule_lists.parse(list)
       survey = Survey { starts: load_starts(pattern, options), limit: options.max_steps }
-      print_runs(survey, chosen)
+      if options.tally { print_tallies(survey, chosen) } else { print_runs(survey, chosen) }
     }
   }
 

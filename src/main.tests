@@ -350,3 +350,100 @@ test "a survey has soup's defaults, and can end at the last seed" with scenarios
   last = Int.max_value()
   with_tool(() => check_against_find(["B36/S125", "B3/S23"], last - 2, last, "", "-H 17 -n 400"))
 }
+
+test "a tally counts each rule's runs by their outcome" with scenarios {
+  with_tool(() => {
+    expect run_command(
+      "survey B36/S23,B3/S23 --seeds 1..40 --size 6x5 --density 40 -H 8 -n 100 --tally"
+    )
+      == tabbed([
+        "rule outcome runs preperiod seed",
+        "B3/S23 empty 14 73 39",
+        "B3/S23 1 15 68 27",
+        "B3/S23 2 6 97 16",
+        "B3/S23 9 1 13 35",
+        "B3/S23 none 4 - 3",
+        "B36/S23 empty 19 71 21",
+        "B36/S23 1 11 71 32",
+        "B36/S23 2 3 22 6",
+        "B36/S23 none 7 - 1",
+      ])
+  })
+}
+
+test "only a cycle that's just the empty grid is tallied as empty" with scenarios {
+  with_tool(() => {
+    expect run_command("survey B/S..B0/S8 --seeds 3..5 --size 2x2 --density 0 -H 4 -n 20 --tally")
+      == tabbed([
+        "rule outcome runs preperiod seed",
+        "B/S empty 3 0 3",
+        "B/S8 empty 3 0 3",
+        "B0/S 2 3 0 3",
+        "B0/S8 1 3 1 3",
+      ])
+  })
+}
+
+test "a pattern's tally has no seed" with scenarios {
+  with_tool(() => {
+    expect run_command("survey B3/S23,B36/S23,B3/S - -H 16 -n 11 --tally", input: "OOO\n.O.\n")
+      == tabbed([
+        "rule outcome runs preperiod seed",
+        "B3/S empty 1 3 -",
+        "B3/S23 2 1 9 -",
+        "B36/S23 none 1 - -",
+      ])
+  })
+}
+
+// What a tally should say, worked out from the survey's own rows.
+fn plain_tally(table_text: Str, limit: Int) -> List<Text> {
+  runs = table_text.lines()[1..].map(line => line.split('\t').list())
+  var outcomes: List<Text> = ["empty"], lines: List<Text> = ["rule outcome runs preperiod seed"]
+  for period in 1..=limit { outcomes.push("{period}") }
+  outcomes.push("none")
+  for rule in Set.of(runs.map(fields => "{fields[0]}")) {
+    for outcome in outcomes {
+      alike = runs.filter(fields => fields[0] == rule and plain_outcome(fields) == outcome)
+      longest = alike.sorted_by(fields => -(fields[2].to_int() else 0))
+      if longest.first() is some(fields) {
+        lines.push("{rule} {outcome} {alike.size} {fields[2]} {fields[1]}")
+      }
+    }
+  }
+
+  lines
+}
+
+fn plain_outcome(fields: [Str]) -> Text {
+  match fields[3..] {
+    ["-", ..] => "none"
+    ["1", "0", "0"] => "empty"
+    else => fields[3]
+  }
+}
+
+fn check_tally(arguments: Str, limit: Int) {
+  command = "survey {arguments} -n {limit}"
+  lines = plain_tally(run_command(command).stdout, limit)
+  expect run_command("{command} --tally") == tabbed(lines.map(line => line[..]))
+}
+
+test "a tally adds up the survey's rows" (
+  rule: rules.Rule,
+  last: Seed,
+  height: SmallHeight,
+  density: Density,
+) with scenarios {
+  soup_options = "--seeds {max(last - 15, 0)}..{last} --size 4x1 --density {density}"
+  with_tool(() => check_tally("B3/S23,{rule.canonical()} {soup_options} -H {height}", 20))
+}
+
+test "a tally's periods rise as numbers, and not as text" with scenarios {
+  arguments = "B3/S23..B36/S23 --seeds 0..150 --size 8x4 -H 4"
+  with_tool(() => {
+    periods = run_command("survey {arguments} -n 150 --tally").stdout
+    expect periods.contains("B3/S23\t2\t") and periods.contains("B3/S23\t124\t")
+    check_tally(arguments, 150)
+  })
+}

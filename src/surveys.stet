@@ -42,7 +42,7 @@ pub fn Survey.seeds(self) -> Seeds {
   }
 }
 
-fn Survey.seed_field(self, seed: Seed) -> Text {
+pub fn Survey.seed_field(self, seed: Seed) -> Text {
   match @starts {
     :pattern(_) => "-"
     :soups(_) => "{seed}"
