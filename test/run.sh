@@ -46,8 +46,11 @@ if [ -w /dev/full ]; then
   expect_exit 3 /dev/full find B3/S23 glider.rle --height 8 --max-steps 1
   expect_exit 3 /dev/full show B3/S23 glider.rle --height 8
   expect_exit 3 /dev/full rule B3/S23
+  expect_exit 3 /dev/full soup 7
+  expect_exit 3 /dev/full survey B3/S23 glider.rle --height 8 --max-steps 1
+  expect_exit 3 /dev/full survey B3/S23 --seeds 1..3 --height 16 --max-steps 1 --tally
   expect_exit 3 /dev/full --help
-  for command in find show rule; do expect_exit 3 /dev/full "$command" --help; done
+  for command in find show rule soup survey; do expect_exit 3 /dev/full "$command" --help; done
 fi
 
 # A long cycle: the glider takes 4 steps a cell, and is home after 128 * 127 cells.
