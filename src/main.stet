@@ -171,7 +171,15 @@ fn print_grid(grid: [rows.Row]) {
 
 // A soup may be too tall to hold, so it's printed a row at a time.
 fn print_soup(soup: Soup) {
+  claim if succeeds { io.printed() == soup.picture() }
+
   print("{soup.title()}\n")
+  print_cells(soup)
+}
+
+fn print_cells(soup: Soup) {
+  claim if succeeds { io.printed() == soup.drawing(soup.size.height) }
+
   write(add => for y in 0..soup.size.height { add("{soup.line(y)}\n") })
 }
 
@@ -239,6 +247,11 @@ fn run(command: Command) -> u8 {
 
   claim if succeeds and command is :rule(text) {
     result == 0 and io.printed() == rules.parse(text).canonical().bytes + ['\n']
+  }
+
+  claim if succeeds and command is :soup(seed, options) {
+    result == 0
+      and io.printed() == Soup { seed, size: options.size, density: options.density }.picture()
   }
 
   match command {
