@@ -204,10 +204,26 @@ fn load_starts(pattern: cli.FileOrDash?, options: SurveyOptions) -> Starts {
 
 // Each row is a write of its own, so that it's seen as soon as its run ends.
 fn print_runs(survey: Survey, chosen: [Rule]) {
+  claim if succeeds { io.printed() == reports.runs_table(survey, chosen) }
+
   print(surveys.heading)
+  for at, rule in chosen {
+    invariant io.printed() == reports.runs_table(survey, chosen[..at])
+
+    print_rows(survey, rule)
+  }
+}
+
+fn print_rows(survey: Survey, rule: Rule) {
+  claim if succeeds {
+    io.printed() == reports.run_rows(survey, rule, reports.seeds(survey))
+  }
+
   seeds = survey.seeds()
-  for rule in chosen {
-    for seed in seeds.first..=seeds.last { print(survey.row(rule, seed)) }
+  for seed in seeds.first..=seeds.last {
+    invariant io.printed() == reports.run_rows(survey, rule, range_list(seeds.first, seed))
+
+    print(survey.row(rule, seed))
   }
 }
 

@@ -1,5 +1,8 @@
-// Exactly what `find` and `show` have to print. The claims in main.stet say that they do.
+// Exactly what `find`, `show` and `survey` have to print. The claims in main.stet say that they do.
 import ./rows { Row }
+import ./rules { Rule }
+import ./soups { Seed }
+import ./surveys { Survey }
 import ./worlds { World }
 
 pub spec fn found(start: World, preperiod: Int, period: Int) -> [u8] {
@@ -41,4 +44,32 @@ pub proof fn populations_from(start: World, entry: World, first: Int, count: Int
     worlds.steps_add_up(start.rule, start.grid, first, count - 1)
     populations_from(start, entry, first, count - 1)
   }
+}
+
+// The seed of each of a rule's runs, rising.
+pub spec fn seeds(survey: Survey) -> [Int] {
+  match survey.starts {
+    :pattern(_) => [0]
+    :soups(batch) => range_list(batch.seeds.first, batch.seeds.last + 1)
+  }
+}
+
+pub spec fn runs_table(survey: Survey, chosen: [Rule]) -> [u8] {
+  "rule\tseed\tpreperiod\tperiod\tmin\tmax\n".bytes
+    + chosen.flat_map(rule => run_rows(survey, rule, seeds(survey)))
+}
+
+pub spec fn run_rows(survey: Survey, rule: Rule, done: [Int]) -> [u8] {
+  done.flat_map(seed => run_row(survey, rule, seed))
+}
+
+pub spec fn run_row(survey: Survey, rule: Rule, seed: Int) -> [u8] {
+  "{rule.canonical()}\t".bytes + seed_field(survey, seed) + match survey.finding(rule, seed) {
+    some(found) => "\t{found.preperiod}\t{found.period}\t{found.least}\t{found.greatest}\n".bytes
+    none => "\t-\t-\t-\t-\n".bytes
+  }
+}
+
+pub spec fn seed_field(survey: Survey, seed: Int) -> [u8] {
+  if survey.starts is :pattern(_) { "-".bytes } else { "{seed}".bytes }
 }

@@ -1,6 +1,8 @@
 // The runs of a survey, each of which is one rule on one pattern.
 import ./cycles { Period }
+import ./formats
 import ./patterns { Height }
+import ./reports
 import ./rows { Row }
 import ./rules { Rule }
 import ./soups { Density, Dimensions, Seed, Seeds, Soup }
@@ -9,13 +11,39 @@ import ./worlds { Steps, World }
 // What `find` would report of a cycle, with just the least and greatest of its populations.
 pub data Finding { preperiod: Steps, period: Period, least: Int, greatest: Int }
 
+// The populations of `count` generations from `first` on.
+pub spec fn populations(start: World, first: Int, count: Int) -> [Int] {
+  range_list(first, first + count).map(n => worlds.live_cells(start.after(n)))
+}
+
+pub spec fn are_extremes(least: Int, greatest: Int, numbers: [Int]) -> Bool {
+  numbers.has(least) and numbers.has(greatest) and every n in numbers { least <= n <= greatest }
+}
+
 // Returns none if generations 0 to `limit` are all different.
 fn examine(start: World, limit: Steps) -> Finding? {
+  claim match cycles.find(start, limit) {
+    some(cycle) => result is some(found)
+      and found.preperiod == cycle.preperiod
+      and found.period == cycle.period
+      and are_extremes(
+        found.least,
+        found.greatest,
+        populations(start, cycle.preperiod, cycle.period),
+      )
+    none => result is none
+  }
+
   cycle = try cycles.find(start, limit)
   var world = copy cycle.entry, least = world.population(), greatest = least
-  for _ in 1..cycle.period {
+  for done in 1..cycle.period {
+    invariant world.rule == start.rule and world.grid == start.after(cycle.preperiod + done - 1)
+    invariant are_extremes(least, greatest, populations(start, cycle.preperiod, done))
+
     world.step()
     population = world.population()
+    prove populations(start, cycle.preperiod, done + 1)
+      == populations(start, cycle.preperiod, done) + [population]
     least = min(least, population)
     greatest = max(greatest, population)
   }
@@ -51,6 +79,14 @@ pub fn Survey.seed_field(self, seed: Seed) -> Text {
 
 // A soup is made again for each rule, so that memory doesn't grow with the number of seeds.
 fn Survey.grid(self, seed: Seed) -> Grid {
+  claim if @starts is :pattern(grid) { result == grid }
+  claim if @starts is :soups(batch) {
+    soup = Soup { seed, size: batch.size, density: batch.density }
+    result.size == batch.height
+      and formats.meaning(soup.text()) is some(drawn)
+      and drawn.is_centered_in(result)
+  }
+
   match @starts {
     :pattern(grid) => grid
     :soups(batch) => Soup { seed, size: batch.size, density: batch.density }.grid(batch.height)
@@ -58,13 +94,22 @@ fn Survey.grid(self, seed: Seed) -> Grid {
 }
 
 pub fn Survey.run(self, rule: Rule, seed: Seed) -> Finding? {
+  claim result == examine(World.new(rule, @grid(seed)), @limit)
+
   examine(World.new(rule, @grid(seed)), @limit)
+}
+
+// `run`, for a proof's numbers, which have no limit.
+pub spec fn Survey.finding(self, rule: Rule, seed: Int) -> Finding? {
+  if 0 <= seed <= Int.max_value() { @run(rule, seed) } else { none }
 }
 
 pub const heading: Str = "rule\tseed\tpreperiod\tperiod\tmin\tmax\n"
 
 // Makes a run, and returns its row of the table.
 pub fn Survey.row(self, rule: Rule, seed: Seed) -> Text {
+  claim result.bytes == reports.run_row(self, rule, seed)
+
   fields = match @run(rule, seed) {
     some(found) => "{found.preperiod}\t{found.period}\t{found.least}\t{found.greatest}"
     none => "-\t-\t-\t-"
