@@ -228,10 +228,21 @@ fn print_rows(survey: Survey, rule: Rule) {
 }
 
 fn print_tallies(survey: Survey, chosen: [Rule]) {
+  claim if succeeds { io.printed() == reports.tally_table(survey, chosen) }
+
   print(tallies.heading)
-  for rule in chosen {
-    for group in tallies.tally(survey, rule) { print(tallies.row(survey, rule, group)) }
+  for at, rule in chosen {
+    invariant every done in chosen[..at] { tallies.tally(survey, done) returns _ }
+    invariant io.printed() == reports.tally_table(survey, chosen[..at])
+
+    print_groups(survey, rule, tallies.tally(survey, rule))
   }
+}
+
+fn print_groups(survey: Survey, rule: Rule, groups: [tallies.Group]) {
+  claim if succeeds { io.printed() == reports.tally_rows(survey, rule, groups) }
+
+  write(add => for group in groups { add(tallies.row(survey, rule, group)) })
 }
 
 // The claims say that each command prints the report for the rule, pattern and options it was

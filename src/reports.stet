@@ -3,6 +3,7 @@ import ./rows { Row }
 import ./rules { Rule }
 import ./soups { Seed }
 import ./surveys { Survey }
+import ./tallies { Group }
 import ./worlds { World }
 
 pub spec fn found(start: World, preperiod: Int, period: Int) -> [u8] {
@@ -72,4 +73,23 @@ pub spec fn run_row(survey: Survey, rule: Rule, seed: Int) -> [u8] {
 
 pub spec fn seed_field(survey: Survey, seed: Int) -> [u8] {
   if survey.starts is :pattern(_) { "-".bytes } else { "{seed}".bytes }
+}
+
+pub spec fn tally_table(survey: Survey, chosen: [Rule]) -> [u8] {
+  "rule\toutcome\truns\tpreperiod\tseed\n".bytes
+    + chosen.flat_map(rule => tally_rows(survey, rule, tallies.tally(survey, rule)))
+}
+
+pub spec fn tally_rows(survey: Survey, rule: Rule, groups: [Group]) -> [u8] {
+  groups.flat_map(group => tally_row(survey, rule, group))
+}
+
+pub spec fn tally_row(survey: Survey, rule: Rule, group: Group) -> [u8] {
+  fields = match group.outcome {
+    :empty => "\tempty\t{group.runs}\t{group.preperiod}\t".bytes
+    :period(period) => "\t{period}\t{group.runs}\t{group.preperiod}\t".bytes
+    :no_repeat => "\tnone\t{group.runs}\t-\t".bytes
+  }
+
+  rule.canonical().bytes + fields + seed_field(survey, group.seed) + ['\n']
 }
