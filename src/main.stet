@@ -184,6 +184,27 @@ fn print_cells(soup: Soup) {
 }
 
 fn load_starts(pattern: cli.FileOrDash?, options: SurveyOptions) -> Starts {
+  claim if succeeds and pattern is some(file) {
+    options.seeds is none
+      and options.size is none
+      and options.density is none
+      and result is :pattern(grid)
+      and grid.size == options.height
+      and any read_text(source) returned text {
+        identical(source, file)
+          and formats.meaning(text) is some(written)
+          and written.is_centered_in(grid)
+      }
+  }
+
+  claim if succeeds and pattern is none {
+    result is :soups(batch)
+      and options.seeds == some(batch.seeds)
+      and batch.size == (options.size else Dimensions { width: 16, height: 16 })
+      and batch.density == (options.density else 50)
+      and batch.height == options.height
+  }
+
   match (pattern, options.seeds) {
     (some(source), none) => {
       if options.size is not none or options.density is not none {
@@ -280,6 +301,25 @@ fn run(command: Command) -> u8 {
     result == 0
       and io.printed() == Soup { seed, size: options.size, density: options.density }.picture()
   }
+
+  claim if succeeds and command is :survey(list, pattern, options) {
+    any load_starts(source, given) returned starts {
+      survey = Survey { starts, limit: options.max_steps }
+      chosen = rule_lists.parse(list)
+      identical(source, pattern)
+        and given == options
+        and result == 0
+        and io.printed()
+          == if options.tally {
+            reports.tally_table(survey, chosen)
+          } else {
+            reports.runs_table(survey, chosen)
+          }
+    }
+  }
+
+  // Bad input is refused before anything is printed.
+  claim if fails and not (fails OutputLost(_)) { io.printed() == [] }
 
   match command {
     :find(rule, pattern, options) => {
