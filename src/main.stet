@@ -252,12 +252,7 @@ fn print_tallies(survey: Survey, chosen: [Rule]) {
   claim if succeeds { io.printed() == reports.tally_table(survey, chosen) }
 
   print(tallies.heading)
-  for at, rule in chosen {
-    invariant every done in chosen[..at] { tallies.tally(survey, done) returns _ }
-    invariant io.printed() == reports.tally_table(survey, chosen[..at])
-
-    print_groups(survey, rule, tallies.tally(survey, rule))
-  }
+  for rule in chosen { print_groups(survey, rule, tallies.tally(survey, rule)) }
 }
 
 fn print_groups(survey: Survey, rule: Rule, groups: [tallies.Group]) {

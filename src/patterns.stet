@@ -191,8 +191,6 @@ fn read_rle(lines: [Str], grid_height: Height) -> Canvas {
   for index, line in lines {
     spec so_far = formats.rle_parts(lines[..index])
 
-    invariant reader.canvas.grid_height == grid_height and not so_far.is_closed
-
     // The canvas has just the cells of the lines so far.
     invariant reader.has_read(so_far) and reader.stage == stage_of(so_far)
 

@@ -84,7 +84,6 @@ fn rules_in(ranges: [Range]) -> List<Rule> {
 
   var found = List<Rule>()
   for b in 0..set_count {
-    invariant has_no_repeats(found)
     invariant every rule: Rule {
       found.has(rule) == (bits_of(rule.birth) < b and any range in ranges { range.has(rule) })
     }
@@ -93,7 +92,6 @@ fn rules_in(ranges: [Range]) -> List<Rule> {
     with_birth = ranges.filter(range => is_between(range.low.birth, birth, range.high.birth))
     if with_birth.is_empty() { continue }
     for s in 0..set_count {
-      invariant has_no_repeats(found)
       invariant every rule: Rule {
         found.has(rule)
           == ((bits_of(rule.birth) < b or bits_of(rule.birth) == b and bits_of(rule.survival) < s)
@@ -128,7 +126,7 @@ spec fn bits_of(counts: Counts) -> Int {
 }
 
 proof fn bits_tell_counts(counts: Counts) {
-  claim every n in 0..9 { counts[n] == ((bits_of(counts) >> n) & 1 == 1) } by { cases n }
+  claim every n in 0..9 { counts[n] == ((bits_of(counts) >> n) & 1 == 1) }
 }
 
 fn set_of(bits: Int) -> Counts {

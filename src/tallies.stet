@@ -82,6 +82,7 @@ pub fn tally(survey: Survey, rule: Rule) -> List<Group> {
   spec var done = List<Run>()
   seeds = survey.seeds()
   for seed in seeds.first..=seeds.last {
+    // `done` has the run of each earlier seed, once.
     invariant done == runs_of(survey, rule, range_list(seeds.first, seed))
     invariant have_counted(groups, done)
 
