@@ -15,7 +15,7 @@ Build it with `stet release -o out/torus`.
     period: 2
     population: 12 12
 
-A chaotic rule may not repeat in your lifetime, so give a survey `--max-steps N`. A cycle is then reported just when preperiod + period is at most N.
+A chaotic rule may not repeat in your lifetime, so you can give `--max-steps N`. A cycle is then reported just when preperiod + period is at most N.
 
     $ echo 'bo$2bo$3o!' | out/torus find B3/S23 - --height 8 --max-steps 500
     rule: B3/S23
@@ -41,9 +41,45 @@ A chaotic rule may not repeat in your lifetime, so give a survey `--max-steps N`
 
 A pattern is a file, or `-` for standard input. It's either RLE or a plaintext picture, with `.` for a dead cell and `O` or `*` for a live one. It's put in the middle of the grid. The rule on the command line is the one that runs, whatever an RLE header says.
 
-The exit code is 0 for an answer, 1 if `find` reached its limit, 2 for bad input, 3 if output was lost, and 102 if the grid needs more memory than the system will give. A reader that stops early, as `head` does, ends the program quietly with 141.
+A file holds one pattern. A second one after RLE is ignored, and two pictures are run as one.
+
+The exit code is 0 for an answer, 1 if `find` reached its limit (a finished survey exits with 0 even if its runs did), 2 for bad input, 3 if output was lost, and 102 if the grid needs more memory than the system will give. A reader that stops early, as `head` does, ends the program quietly with 141.
 
 A 128x128 grid takes about a million steps a second. The search runs the pattern a few times over in place of storing its history, so its memory doesn't grow with the period.
+
+## Surveys
+`survey` runs many rules, and prints a row as each run ends, with a tab between fields. `min` and `max` are the least and greatest population in one lap, and a run that reached the limit has dashes. The limit is required, and applies to each run.
+
+    $ out/torus survey B3/S,B3/S2..B36/S23 t.cells --height 16 --max-steps 11
+    rule       seed       preperiod  period     min        max
+    B3/S       -          3          1          0          0
+    B3/S2      -          4          1          0          0
+    B3/S23     -          9          2          12         12
+    B36/S2     -          4          1          0          0
+    B36/S23    -          -          -          -          -
+
+The first argument is rules and ranges, joined by commas. `LOW..HIGH` is every rule whose birth and survival sets contain LOW's and are contained in HIGH's, so `B/S..B012345678/S012345678` is all 262,144. Each rule is run once, in the ASCII order of the canonical forms.
+
+In place of a pattern, `--seeds A..B` or `--seeds A` runs the soup of each seed, and takes `--size` and `--density` as `soup` does. `--tally` counts each rule's runs by their outcome: `empty` if the cycle is just the empty grid, or else its period, or `none` if no repeat was found. A row has the longest preperiod of its runs, and the lowest seed that has it. For `none`, it has just the lowest seed.
+
+    $ out/torus survey B3/S23 --seeds 1..40 --size 6x5 --density 40 -H 8 -n 100 --tally
+    rule       outcome    runs       preperiod  seed
+    B3/S23     empty      14         73         39
+    B3/S23     1          15         68         27
+    B3/S23     2          6          97         16
+    B3/S23     9          1          13         35
+    B3/S23     none       4          -          3
+
+Seed 35 has period 9. To look at it, make its soup with the same size and density, and run that at the same height. `show` at the preperiod prints the first generation of the cycle.
+
+    $ out/torus soup 35 --size 6x5 --density 40 > 35.cells
+    $ out/torus find B3/S23 35.cells -H 8
+    rule: B3/S23
+    grid: 128x8
+    preperiod: 13
+    period: 9
+    population: 14 6 8 6 6 12 10 16 10
+    $ out/torus show B3/S23 35.cells -H 8 --generation 13
 
 ## What's proved
 These hold for every rule, grid and height.
@@ -64,6 +100,12 @@ These hold for every rule, grid and height.
 - A picture or RLE is accepted just when it's well formed and fits the grid. The grid then has every live cell of it, in the middle, and no others.
 - An RLE header's line that's accepted has no `$` or `!`, and doesn't end in `b` or `o`.
 
+**Surveys**
+- A list of rules is accepted just when each item is a rule, or a range that has one. It then gives every rule that it names and no others, each once, in the order of their canonical forms.
+- A run starts from the pattern, or from the picture that `soup` prints for its seed, placed as `find` places it.
+- A run has the preperiod and period that `find`'s search gives with the same limit, and the least and greatest population in that lap. It has none just when that search finds none.
+- A tally counts each of a rule's runs in exactly one row, the one for its outcome. The rows are in order, none is empty, and each has the longest preperiod of its runs and the lowest seed that has it.
+
 **Reports**
 
 These are about a command that runs to its end, with the rule, pattern and options that it was given. Each prints its report and nothing else.
@@ -71,14 +113,20 @@ These are about a command that runs to its end, with the rule, pattern and optio
 - `find` prints the pair that the search found, and then the population of each generation from p to p + q - 1, in order. Or else it says that no repeat was found.
 - `show` prints the generation that was asked for, cell for cell, with its population.
 - `rule` prints the canonical form.
+- `soup` prints its title, and then the cells that SplitMix64 gives for that seed, size and density, which depend on nothing else.
+- `survey` prints its heading, and then one row for each rule and seed, by rule and then by rising seed. With `--tally`, it prints each rule's tally instead.
+
+A command that refuses its rules, its pattern or a survey's mix of options has printed nothing.
 
 ## Where the proofs stop
 - They start from the parsed command line and the pattern's text, and end at the bytes that are handed to standard output. They rely on Stet's standard library, and say nothing about a run that's out of memory.
 - src/formats.stet defines "well formed", and which cells a text stands for. That it agrees with NOTES.md is only tested. So is its way of telling a header's rule from cells that were joined to it, beyond what's said above. NOTES.md says how a count that's joined to a header, or the end of a picture that's cut short, can be lost unnoticed.
 
 ## What's only tested
-- Parsing the command line, and reading the file or standard input.
+- Parsing the command line, including the text of `--size` and `--seeds`, and reading the file or standard input.
 - That a command with good input runs to its end, that `show` does skip laps, and what happens when output is lost.
+- That a soup that fits the grid is always a well-formed picture. That's also checked on every run.
+- That a survey's row is written as soon as its run ends.
 - The exit codes, and the reason and line number that a refusal gives.
 
-The tests also compare both reports with a cell-by-cell model that keeps every generation, and damaged patterns with a separate, plain reader.
+The tests also compare both reports with a cell-by-cell model that keeps every generation, and damaged patterns with a separate, plain reader. They compare a survey's rows with what `find` says of `soup`'s pictures, and a tally with those rows. That a survey's memory doesn't grow with its seeds was only measured by hand.

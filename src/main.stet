@@ -47,7 +47,7 @@ data SoupOptions {
 data SurveyOptions {
   height: Height,     // the number of rows in the grid
   max_steps: Steps,   // give up on a run if generations 0 to N are all different
-  seeds: Seeds?,      // run the soups of these seeds, or of just one, in place of a PATTERN
+  seeds: Seeds?,      // run the soups of seeds A to B, or of just A, in place of a PATTERN
   size: Dimensions?,  // each soup's width and height (16x16 by default)
   density: Density?,  // the percent chance that a soup's cell is alive (50 by default)
   tally: Bool,        // count each rule's runs by their outcome
