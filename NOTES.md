@@ -1,7 +1,7 @@
 # Notes
 
 ## Open questions
-None.
+- Should a seed that a list names twice be run twice? The ticket for lists says to run each item's seeds, but rule 9 says that each pattern is run exactly once, and a second run would count one soup twice in a tally. Rule 9 is kept, so `--seeds 5,3..6,3` runs 5, 3, 4 and 6.
 
 ## Rules that must always hold
 1. Shifting a row by one column carries the edge cell around to the other side. No live cell is lost or created.
@@ -14,6 +14,7 @@ None.
 8. Every row of a survey says what `find` would say of that rule and pattern with that height and limit. For a seed, the pattern is what `soup` prints.
 9. Each rule that I asked for is run on each pattern exactly once, and no other rule is. A tally counts each run in exactly one row.
 10. A seed, size and density always give the same soup.
+11. A seed's row is the same in a list as when I survey that seed alone.
 
 ## Other rules
 ### Running
@@ -50,10 +51,13 @@ None.
 
 ### Surveys
 - A list of rules has no spaces and no blank items. One bad rule or one range with no rules in it refuses the whole list.
+- A list of seeds has no spaces and no blank items either, and one bad item refuses the whole list.
+- For each rule, a list's items are run in the order in which they're written, rising within a range. A seed that's named more than once is run only where it first comes, with no warning.
+- Where a tally's row gives the lowest seed, that's the lowest by number, wherever it comes in the list.
 - Exactly one of PATTERN and `--seeds` is given. `--size` and `--density` are refused with a PATTERN, even at their default values.
 - An option that's given twice takes its last value, as in the other commands. So a second `--seeds` replaces the first.
 - A soup that's taller than the grid is refused, even if its rows are dead.
 - Bad input is refused before anything is printed.
 - A run's row is written when the run ends, and a tally's rows when their rule's last run ends, even into a pipe or a file.
 - A cycle that only passes through the empty grid, as one may under B0, is tallied by its period and not as `empty`.
-- Memory doesn't grow with the number of seeds, apart from a tally's rows.
+- Memory grows with the number of items in a list of seeds and with a tally's rows, but not with the length of a range.
