@@ -1,0 +1,67 @@
+import ./soups { Seed }
+
+fn to_run(text: Str) -> Text {
+  list = SeedList.read(text) else panic("the list is refused")
+  list.without_repeats().map(range => "{range}").join(" ")
+}
+
+test to_run {
+  "35,3,10..12"     => "35..35 3..3 10..12"
+  "21..40,1..20"    => "21..40 1..20"
+  "7,007,7..7"      => "7..7"
+  "5,3..6,3"        => "5..5 3..4 6..6"
+  "4..8,6..10,2..4" => "4..8 9..10 2..3"
+  "1..9,3..4,8..12" => "1..9 10..12"
+  "8,2,5..6,0..9"   => "8..8 2..2 5..6 0..1 3..4 7..7 9..9"
+}
+
+test "ranges can overlap at the first seed and at the last" {
+  last = Int.max_value()
+  expect to_run("{last},0,0..{last},{last},0") == "{last}..{last} 0..0 1..{last - 1}"
+  expect to_run("0..{last},0..{last}") == "0..{last}"
+}
+
+test "a list reads back from its text" (list: SeedList) { expect SeedList.read("{list}") == list }
+
+test "a list with a blank item, a space or a bad item is refused" {
+  text = each(
+    "",
+    ",",
+    "3,",
+    ",3",
+    "3,,5",
+    "3, 5",
+    "3 ,5",
+    "3;5",
+    "1..3,9..7",
+    "0..9,5..4",
+    "3,-1",
+    "3,+5",
+    "1..,3",
+    "3,9223372036854775808",
+  )
+  expect SeedList.read(text) is none
+}
+
+// Items are drawn from just a few seeds, so that they often overlap.
+type Offset = Int where 0 <= it <= 20
+data Drawn { one_end: Offset, other_end: Offset }
+
+test "a list has each seed once, where it first comes" (first: Drawn, others: List<Drawn>) {
+  base = each(0, Int.max_value() - 20)
+  items = ([first] + others).map(drawn => Seeds {
+    first: base + min(drawn.one_end, drawn.other_end),
+    last: base + max(drawn.one_end, drawn.other_end),
+  })
+
+  var expected = List<Seed>(), actual = List<Seed>()
+  for item in items {
+    for seed in item.first..=item.last { expected.push_unique(seed) }
+  }
+
+  for range in SeedList { items }.without_repeats() {
+    for seed in range.first..=range.last { actual.push(seed) }
+  }
+
+  expect actual == expected
+}
