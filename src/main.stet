@@ -10,6 +10,7 @@ import ./rows
 import ./reports
 import ./rule_lists
 import ./rules { Rule }
+import ./seed_lists { SeedList }
 import ./soups { Density, Dimensions, Seed, Seeds, Soup }
 import ./surveys { Batch, Starts, Survey }
 import ./tallies
@@ -47,7 +48,7 @@ data SoupOptions {
 data SurveyOptions {
   height: Height,     // the number of rows in the grid
   max_steps: Steps,   // give up on a run if generations 0 to N are all different
-  seeds: Seeds?,      // run the soups of seeds A to B, or of just A, in place of a PATTERN
+  seeds: SeedList?,   // run the soups of these seeds, such as 35,3,10..12, in place of a PATTERN
   size: Dimensions?,  // each soup's width and height (16x16 by default)
   density: Density?,  // the percent chance that a soup's cell is alive (50 by default)
   tally: Bool,        // count each rule's runs by their outcome
@@ -68,7 +69,7 @@ SoupOptions is cli.Cli { size as "--size WxH", density as "--density D" }
 SurveyOptions is cli.Cli {
   height as "-H --height ROWS",
   max_steps as "-n --max-steps N",
-  seeds as "--seeds A..B",
+  seeds as "--seeds LIST",
   size as "--size WxH",
   density as "--density D"
 }
@@ -199,7 +200,8 @@ fn load_starts(pattern: cli.FileOrDash?, options: SurveyOptions) -> Starts {
 
   claim if succeeds and pattern is none {
     result is :soups(batch)
-      and options.seeds == some(batch.seeds)
+      and options.seeds is some(list)
+      and batch.seeds == list.without_repeats()
       and batch.size == (options.size else Dimensions { width: 16, height: 16 })
       and batch.density == (options.density else 50)
       and batch.height == options.height
@@ -213,11 +215,11 @@ fn load_starts(pattern: cli.FileOrDash?, options: SurveyOptions) -> Starts {
 
       :pattern(patterns.parse(read_text(source), options.height))
     }
-    (none, some(seeds)) => {
+    (none, some(list)) => {
       size = options.size else soups.default_size
       density = options.density else soups.default_density
       if size.height > options.height { fail patterns.BadPattern { problem: :too_tall } }
-      :soups(Batch { seeds, size, density, height: options.height })
+      :soups(Batch { seeds: list.without_repeats(), size, density, height: options.height })
     }
     else => fail cli.invalid("torus", "a survey needs either a PATTERN or --seeds, and not both")
   }
@@ -240,7 +242,17 @@ fn print_rows(survey: Survey, rule: Rule) {
     io.printed() == reports.run_rows(survey, rule, reports.seeds(survey))
   }
 
-  seeds = survey.seeds()
+  ranges = survey.seeds()
+  for at, seeds in ranges {
+    invariant io.printed() == reports.run_rows(survey, rule, seed_lists.seeds_in(ranges[..at]))
+
+    print_range(survey, rule, seeds)
+  }
+}
+
+fn print_range(survey: Survey, rule: Rule, seeds: Seeds) {
+  claim if succeeds { io.printed() == reports.run_rows(survey, rule, seeds.all()) }
+
   for seed in seeds.first..=seeds.last {
     invariant io.printed() == reports.run_rows(survey, rule, range_list(seeds.first, seed))
 

@@ -262,6 +262,7 @@ test "a survey's min and max cover the whole lap, and nothing before it" with sc
 const too_tall: Str = "the pattern is taller than the grid; raise --height"
 const one_start: Str = "a survey needs either a PATTERN or --seeds, and not both (see --help)"
 const only_for_soups: Str = "--size and --density are only allowed with --seeds (see --help)"
+const bad_seeds: Str = "--seeds has to be A or A..B, from 0 to 2^63 - 1 and with A at most B, or several joined by commas (see --help)"
 
 test "survey refuses bad input before it prints anything" with scenarios {
   (arguments, message) = each(
@@ -283,10 +284,9 @@ test "survey refuses bad input before it prints anything" with scenarios {
     ("B3/S23 glider --seeds 1 -H 16 -n 100", one_start),
     ("B3/S23 glider --size 16x16 -H 16 -n 100", only_for_soups),
     ("B3/S23 glider --density 50 -H 16 -n 100", only_for_soups),
-    (
-      "B3/S23 --seeds 3..2 -H 16 -n 100",
-      "--seeds has to be A or A..B, from 0 to 2^63 - 1 and with A at most B (see --help)",
-    ),
+    ("B3/S23 --seeds 3..2 -H 16 -n 100", bad_seeds),
+    ("B3/S23 --seeds 1..3,9..7 -H 16 -n 100", bad_seeds),
+    ("B3/S23 --seeds 3,,5 -H 16 -n 100", bad_seeds),
   )
   with_tool(() => { expect run_command("survey {arguments}") == refusal(message) })
 }
@@ -302,6 +302,72 @@ test "survey runs the soup of each seed" with scenarios {
       "B3/S23 12 2 1 0 0",
       "B3/S23 13 44 2 9 9",
     ])
+  })
+}
+
+test "survey runs a list's seeds in the order in which they're written" with scenarios {
+  with_tool(() => {
+    expect run_command("survey B3/S23 --seeds 35,3,10..12 --size 6x5 --density 40 -H 8 -n 100")
+      == tabbed([
+        "rule seed preperiod period min max",
+        "B3/S23 35 13 9 6 16",
+        "B3/S23 3 - - - -",
+        "B3/S23 10 55 2 6 8",
+        "B3/S23 11 3 1 0 0",
+        "B3/S23 12 45 1 10 10",
+      ])
+
+    expect run_command("survey B36/S23,B3/S23 --seeds 12..13,8 --size 5x5 -H 8 -n 60") == tabbed([
+      "rule seed preperiod period min max",
+      "B3/S23 12 2 1 0 0",
+      "B3/S23 13 44 2 9 9",
+      "B3/S23 8 38 2 6 6",
+      "B36/S23 12 2 1 0 0",
+      "B36/S23 13 13 17 14 42",
+      "B36/S23 8 - - - -",
+    ])
+  })
+}
+
+test "a list can go on after the last seed" with scenarios {
+  with_tool(() => {
+    expect run_command(
+      "survey B3/S23 --seeds 9223372036854775806..9223372036854775807,0 -H 16 -n 500"
+    )
+      == tabbed([
+        "rule seed preperiod period min max",
+        "B3/S23 9223372036854775806 115 1 16 16",
+        "B3/S23 9223372036854775807 458 1 30 30",
+        "B3/S23 0 353 1 24 24",
+      ])
+  })
+}
+
+test "a second list of seeds replaces the first" with scenarios {
+  with_tool(() => {
+    expect run_command("survey B3/S23 --seeds 9,10 --seeds 13,8 --size 5x5 -H 8 -n 60")
+      == tabbed(["rule seed preperiod period min max", "B3/S23 13 44 2 9 9", "B3/S23 8 38 2 6 6"])
+  })
+}
+
+type LowSeed = Int where 0 <= it <= 9
+type Extra = Int where 0 <= it <= 3
+
+test "a list has the row that each seed has alone, once" (
+  rule: rules.Rule,
+  drawn: [(LowSeed, Extra); 4],
+) with scenarios {
+  command = "survey {rule.canonical()} --size 4x2 -H 3 -n 12 --seeds"
+  list = drawn.map(((first, extra)) => "{first}..{first + extra}").join(",")
+  with_tool(() => {
+    var lines = List<Text>()
+    for (first, extra) in drawn {
+      for seed in first..=first + extra {
+        for line in run_command("{command} {seed}").stdout.lines() { lines.push_unique(line) }
+      }
+    }
+
+    expect run_command("{command} {list}") == printed(lines.map(line => line[..]))
   })
 }
 
@@ -371,6 +437,29 @@ test "a tally counts each rule's runs by their outcome" with scenarios {
   })
 }
 
+test "a list's tally counts each seed once, whatever their order" with scenarios {
+  list = each("21..40,1..20", "35,21..40,3,1..30,35")
+  with_tool(() => {
+    expect run_command("survey B3/S23 --seeds {list} --size 6x5 --density 40 -H 8 -n 100 --tally")
+      == tabbed([
+        "rule outcome runs preperiod seed",
+        "B3/S23 empty 14 73 39",
+        "B3/S23 1 15 68 27",
+        "B3/S23 2 6 97 16",
+        "B3/S23 9 1 13 35",
+        "B3/S23 none 4 - 3",
+      ])
+  })
+}
+
+test "a tie in a tally goes to the lowest seed, wherever it comes in the list" with scenarios {
+  list = each("9,4..6,20", "4..6,20,9", "20,9,6,5,4")
+  with_tool(() => {
+    expect run_command("survey B3/S23,B0/S --seeds {list} --size 2x2 --density 0 -H 4 -n 1 --tally")
+      == tabbed(["rule outcome runs preperiod seed", "B0/S none 5 - 4", "B3/S23 empty 5 0 4"])
+  })
+}
+
 test "only a cycle that's just the empty grid is tallied as empty" with scenarios {
   with_tool(() => {
     expect run_command("survey B/S..B0/S8 --seeds 3..5 --size 2x2 --density 0 -H 4 -n 20 --tally")
@@ -405,7 +494,7 @@ fn plain_tally(table_text: Str, limit: Int) -> List<Text> {
   for rule in Set.of(runs.map(fields => "{fields[0]}")) {
     for outcome in outcomes {
       alike = runs.filter(fields => fields[0] == rule and plain_outcome(fields) == outcome)
-      longest = alike.sorted_by(fields => -(fields[2].to_int() else 0))
+      longest = alike.sorted_by(fields => (-(fields[2].to_int() else 0), fields[1].to_int() else 0))
       if longest.first() is some(fields) {
         lines.push("{rule} {outcome} {alike.size} {fields[2]} {fields[1]}")
       }
@@ -437,6 +526,12 @@ test "a tally adds up the survey's rows" (
 ) with scenarios {
   soup_options = "--seeds {max(last - 15, 0)}..{last} --size 4x1 --density {density}"
   with_tool(() => check_tally("B3/S23,{rule.canonical()} {soup_options} -H {height}", 20))
+}
+
+test "a tally adds up a list's rows" (rule: rules.Rule, first: LowSeed, others: List<LowSeed>)
+    with scenarios {
+  list = ([first] + others).map(seed => "{3 * seed}..{3 * seed + 3}").join(",")
+  with_tool(() => check_tally("B3/S23,{rule.canonical()} --seeds {list} --size 4x1 -H 3", 20))
 }
 
 test "a tally's periods rise as numbers, and not as text" with scenarios {

@@ -1,6 +1,7 @@
 // Exactly what `find`, `show` and `survey` have to print. The claims in main.stet say that they do.
 import ./rows { Row }
 import ./rules { Rule }
+import ./seed_lists
 import ./soups { Seed }
 import ./surveys { Survey }
 import ./tallies { Group }
@@ -47,11 +48,11 @@ pub proof fn populations_from(start: World, entry: World, first: Int, count: Int
   }
 }
 
-// The seed of each of a rule's runs, rising.
+// The seed of each of a rule's runs, in order.
 pub spec fn seeds(survey: Survey) -> [Int] {
   match survey.starts {
     :pattern(_) => [0]
-    :soups(batch) => range_list(batch.seeds.first, batch.seeds.last + 1)
+    :soups(batch) => seed_lists.seeds_in(batch.seeds)
   }
 }
 

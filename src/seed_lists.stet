@@ -19,6 +19,9 @@ pub SeedList is FromText {
   }
 }
 
+// The seeds of each range in turn.
+pub spec fn seeds_in(ranges: [Seeds]) -> [Int] { ranges.flat_map(range => range.all()) }
+
 // Returns ranges that have each of the list's seeds once, where it first comes. Only their ends are
 // looked at, so a long range takes no more time or memory than a short one.
 pub fn SeedList.without_repeats(self) -> List<Seeds> {

@@ -31,13 +31,13 @@ pub Dimensions is FromText {
 // The seeds from `first` to `last`, both included.
 pub data Seeds { first: Seed, last: Seed } where first <= last
 
+pub spec fn Seeds.all(self) -> [Int] { range_list(@first, @last + 1) }
+
 pub Seeds is Shown {
   fn text(self) -> Text { "{@first}..{@last}" }
 }
 
 pub Seeds is FromText {
-  misfit = "has to be A or A..B, from 0 to 2^63 - 1 and with A at most B"
-
   fn read(text: Str) -> Seeds? {
     (before, after) = text.cut_text("..")
     first = try before.parse_digits(10)

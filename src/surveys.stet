@@ -57,15 +57,15 @@ pub type Grid = List<Row> where it.size > 0
 pub type Starts = pattern(Grid) | soups(Batch)
 
 // Soups that differ only in their seeds, and the height of the grid that they're put in.
-pub data Batch { seeds: Seeds, size: Dimensions, density: Density, height: Height }
+pub data Batch { seeds: List<Seeds>, size: Dimensions, density: Density, height: Height }
   where size.height <= height
 
 pub data Survey { starts: Starts, limit: Steps }
 
 // Each rule has a run for each of these. A pattern's one run has the seed 0, which is never shown.
-pub fn Survey.seeds(self) -> Seeds {
+pub fn Survey.seeds(self) -> List<Seeds> {
   match @starts {
-    :pattern(_) => Seeds { first: 0, last: 0 }
+    :pattern(_) => [Seeds { first: 0, last: 0 }]
     :soups(batch) => batch.seeds
   }
 }

@@ -2,6 +2,7 @@
 import ./cycles { Period }
 import ./reports
 import ./rules { Rule }
+import ./seed_lists { seeds_in }
 import ./soups { Seed }
 import ./surveys { Finding, Survey }
 import ./worlds { Steps }
@@ -80,16 +81,23 @@ pub fn tally(survey: Survey, rule: Rule) -> List<Group> {
 
   var groups = Groups()
   spec var done = List<Run>()
-  seeds = survey.seeds()
-  for seed in seeds.first..=seeds.last {
+  ranges = survey.seeds()
+  for at, seeds in ranges {
     // `done` has the run of each earlier seed, once.
-    invariant done == runs_of(survey, rule, range_list(seeds.first, seed))
+    invariant done == runs_of(survey, rule, seeds_in(ranges[..at]))
     invariant have_counted(groups, done)
 
-    finding = survey.run(rule, seed)
-    prove runs_of(survey, rule, range_list(seeds.first, seed + 1)) == done + [Run { seed, finding }]
-    count_run(edit groups, seed, finding, proof_only(done))
-    spec done = done + [Run { seed, finding }]
+    spec before = done
+    for seed in seeds.first..=seeds.last {
+      invariant done == before + runs_of(survey, rule, range_list(seeds.first, seed))
+      invariant have_counted(groups, done)
+
+      finding = survey.run(rule, seed)
+      prove runs_of(survey, rule, range_list(seeds.first, seed + 1))
+        == runs_of(survey, rule, range_list(seeds.first, seed)) + [Run { seed, finding }]
+      count_run(edit groups, seed, finding, proof_only(done))
+      spec done = done + [Run { seed, finding }]
+    }
   }
 
   prove have_counted(groups, runs)
@@ -104,10 +112,9 @@ spec fn have_counted(groups: Groups, runs: [Run]) -> Bool {
     and groups.values().sum(group => group.runs) == runs.size
 }
 
-// Seeds have to come in rising order, since a tie goes to the earlier run. `done` is the runs so
-// far, which only the proofs need.
+// Seeds may come in any order. `done` is the runs so far, which only the proofs need.
 fn count_run(edit groups: Groups, seed: Seed, finding: Finding?, done: ProofOnly<List<Run>>) {
-  proved require have_counted(groups, done), every run in done { run.seed < seed }
+  proved require have_counted(groups, done)
   spec all_runs = done + [Run { seed, finding }]
   claim have_counted(groups, all_runs)
 
@@ -120,7 +127,7 @@ fn count_run(edit groups: Groups, seed: Seed, finding: Finding?, done: ProofOnly
   prove if not groups.has(outcome) { done.count(run => outcome.describes(run.finding)) == 0 }
   edit group = groups.get_or_insert(outcome, Group { outcome, runs: 0, preperiod, seed })
   group.runs += 1
-  if preperiod > group.preperiod {
+  if preperiod > group.preperiod or preperiod == group.preperiod and seed < group.seed {
     group.preperiod = preperiod
     group.seed = seed
   }
