@@ -21,6 +21,9 @@ echo 'bo$2bo$3o!' > glider.rle
 expect_exit 0 out find --help
 expect_line 'usage: torus find [options] RULE PATTERN'
 
+expect_exit 0 out survey --help
+grep -q -- '--seeds LIST .* 35,3,10\.\.12' out
+
 expect_exit 0 out rule s32b3
 expect_line B3/S23
 

@@ -14,6 +14,11 @@ tail -n +2 out | cut -f 1 | sort -cu
 "$PROGRAM" survey B3/S23 --seeds 1..1000000 --size 3x3 -H 3 -n 4 --tally > out
 test "$(awk 'NR > 1 { runs += $3 } END { print runs }' out)" -eq 1000000
 
+# A list of thousands of seeds is run in its own order, and a range over them adds only the rest.
+{ seq 19999 -2 1; seq 0 2 20000; } > expected
+"$PROGRAM" survey B3/S23 --seeds "$(seq -s , 19999 -2 1),0..20000,7" --size 3x3 -H 3 -n 4 > out
+tail -n +2 out | cut -f 2 | cmp - expected
+
 # A reader that stops early ends output that's too long to hold.
 expect_stopped() {
   { "$PROGRAM" "$@" || echo $? > code; } | head -n 1000 > out
@@ -24,6 +29,7 @@ expect_stopped() {
 
 expect_stopped soup 7 --size "128x$largest"
 expect_stopped survey B3/S23 --seeds "0..$largest" -H 16 -n 10
+expect_stopped survey B3/S23 --seeds "35,3..$largest,0..$largest" -H 16 -n 10
 
 # The first rule's row arrives while the second rule is still running, as it would for ever.
 expect_early() {
