@@ -201,7 +201,7 @@ fn load_starts(pattern: cli.FileOrDash?, options: SurveyOptions) -> Starts {
   claim if succeeds and pattern is none {
     result is :soups(batch)
       and options.seeds is some(list)
-      and batch.seeds == list.without_repeats()
+      and seed_lists.seeds_in(batch.seeds) == seed_lists.running_order(list.items)
       and batch.size == (options.size else Dimensions { width: 16, height: 16 })
       and batch.density == (options.density else 50)
       and batch.height == options.height

@@ -1,4 +1,6 @@
 // Lists of seeds and ranges, such as 35,3,10..12.
+part proofs/seed_lists
+
 import ./soups { Seeds }
 
 // The items as they were written, so they may overlap.
@@ -22,11 +24,46 @@ pub SeedList is FromText {
 // The seeds of each range in turn.
 pub spec fn seeds_in(ranges: [Seeds]) -> [Int] { ranges.flat_map(range => range.all()) }
 
+pub spec fn names(items: [Seeds], seed: Int) -> Bool {
+  any item in items { item.first <= seed <= item.last }
+}
+
+// The seeds from `first` up to `end` that none of the items names.
+pub spec fn unnamed(items: [Seeds], first: Int, end: Int) -> [Int] {
+  claim every seed: Int {
+    result.has(seed) == (first <= seed < end and not names(items, seed))
+  }
+
+  claim every i in 0..result.size, j in 0..i { result[j] < result[i] }
+  decreases max(end - first, 0)
+
+  if end <= first { return [] }
+  unnamed(items, first, end - 1) + if names(items, end - 1) { [] } else { [end - 1] }
+}
+
+// Each item's seeds in turn, rising, but for those that an earlier item names.
+pub spec fn running_order(items: [Seeds]) -> [Int] {
+  // No seed is lost, made up or run twice.
+  claim every seed: Int { result.has(seed) == names(items, seed) }
+  claim every i in 0..result.size, j in 0..i { result[i] != result[j] }
+
+  item = items.last() else return []
+  earlier = items[..items.size - 1]
+  running_order(earlier) + unnamed(earlier, item.first, item.last + 1)
+}
+
 // Returns ranges that have each of the list's seeds once, where it first comes. Only their ends are
 // looked at, so a long range takes no more time or memory than a short one.
 pub fn SeedList.without_repeats(self) -> List<Seeds> {
+  claim seeds_in(result) == running_order(@items)
+
   var ranges = List<Seeds>(), earlier = List<Seeds>()
-  for item in @items {
+  for at, item in @items {
+    invariant seeds_in(ranges) == running_order(@items[..at])
+    invariant are_sorted(earlier)
+    invariant every seed: Int { names(earlier, seed) == names(@items[..at], seed) }
+
+    proof name_alike(earlier, @items[..at], item.first, item.last + 1)
     ranges.append(parts_outside(item, earlier))
     earlier.insert(earlier.partition_point(other => other.first <= item.first), item)
   }
@@ -34,18 +71,31 @@ pub fn SeedList.without_repeats(self) -> List<Seeds> {
   ranges
 }
 
-// The parts of `item` that none of the others has, rising. The others are sorted by their first
-// seeds.
+spec fn are_sorted(ranges: [Seeds]) -> Bool {
+  every i in 0..ranges.size, j in 0..i { ranges[j].first <= ranges[i].first }
+}
+
+// The parts of `item` that none of the others has, rising.
 fn parts_outside(item: Seeds, others: [Seeds]) -> List<Seeds> {
+  proved require are_sorted(others)
+  claim seeds_in(result) == unnamed(others, item.first, item.last + 1)
+
   var parts = List<Seeds>(), next = item.first
-  for other in others {
+  for at, other in others {
+    invariant item.first <= next <= item.last
+    invariant every passed in others[..at] { passed.last < next }
+    invariant seeds_in(parts) == unnamed(others, item.first, next)
+
     if other.first > item.last { break }
     if other.last < next { continue }
+    proof pass_gap(others, item.first, next, max(next, other.first))
+    proof pass_named(others, item.first, max(next, other.first), min(other.last, item.last) + 1)
     if other.first > next { parts.push(Seeds { first: next, last: other.first - 1 }) }
     if other.last >= item.last { return parts }
     next = other.last + 1
   }
 
+  proof pass_gap(others, item.first, next, item.last + 1)
   parts.push(Seeds { first: next, last: item.last })
   parts
 }
