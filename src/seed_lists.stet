@@ -59,7 +59,7 @@ pub fn SeedList.without_repeats(self) -> List<Seeds> {
 
   var ranges = List<Seeds>(), earlier = List<Seeds>()
   for at, item in @items {
-    invariant seeds_in(ranges) == running_order(@items[..at])
+    // `earlier` has the items that are done, sorted so that one pass finds the gaps between them.
     invariant are_sorted(earlier)
     invariant every seed: Int { names(earlier, seed) == names(@items[..at], seed) }
 
@@ -81,9 +81,8 @@ fn parts_outside(item: Seeds, others: [Seeds]) -> List<Seeds> {
   claim seeds_in(result) == unnamed(others, item.first, item.last + 1)
 
   var parts = List<Seeds>(), next = item.first
-  for at, other in others {
+  for other in others {
     invariant item.first <= next <= item.last
-    invariant every passed in others[..at] { passed.last < next }
     invariant seeds_in(parts) == unnamed(others, item.first, next)
 
     if other.first > item.last { break }

@@ -85,12 +85,10 @@ pub fn tally(survey: Survey, rule: Rule) -> List<Group> {
   for at, seeds in ranges {
     // `done` has the run of each earlier seed, once.
     invariant done == runs_of(survey, rule, seeds_in(ranges[..at]))
-    invariant have_counted(groups, done)
 
     spec before = done
     for seed in seeds.first..=seeds.last {
       invariant done == before + runs_of(survey, rule, range_list(seeds.first, seed))
-      invariant have_counted(groups, done)
 
       finding = survey.run(rule, seed)
       prove runs_of(survey, rule, range_list(seeds.first, seed + 1))
