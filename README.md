@@ -60,7 +60,17 @@ A 128x128 grid takes about a million steps a second. The search runs the pattern
 
 The first argument is rules and ranges, joined by commas. `LOW..HIGH` is every rule whose birth and survival sets contain LOW's and are contained in HIGH's, so `B/S..B012345678/S012345678` is all 262,144. Each rule is run once, in the ASCII order of the canonical forms.
 
-In place of a pattern, `--seeds A..B` or `--seeds A` runs the soup of each seed, and takes `--size` and `--density` as `soup` does. `--tally` counts each rule's runs by their outcome: `empty` if the cycle is just the empty grid, or else its period, or `none` if no repeat was found. A row has the longest preperiod of its runs, and the lowest seed that has it. For `none`, it has just the lowest seed.
+In place of a pattern, `--seeds` runs the soup of each seed in a list, and takes `--size` and `--density` as `soup` does. The list is seeds `A` and ranges `A..B`, joined by commas. They're run in the order in which they're written, rising within a range. A seed that's named more than once is run only where it first comes.
+
+    $ out/torus survey B3/S23 --seeds 35,3,10..12 --size 6x5 --density 40 -H 8 -n 100
+    rule       seed       preperiod  period     min        max
+    B3/S23     35         13         9          6          16
+    B3/S23     3          -          -          -          -
+    B3/S23     10         55         2          6          8
+    B3/S23     11         3          1          0          0
+    B3/S23     12         45         1          10         10
+
+`--tally` counts each rule's runs by their outcome: `empty` if the cycle is just the empty grid, or else its period, or `none` if no repeat was found. A row has the longest preperiod of its runs, and the lowest seed that has it. For `none`, it has just the lowest seed. That's the lowest by number, wherever it comes in the list.
 
     $ out/torus survey B3/S23 --seeds 1..40 --size 6x5 --density 40 -H 8 -n 100 --tally
     rule       outcome    runs       preperiod  seed
@@ -102,6 +112,7 @@ These hold for every rule, grid and height.
 
 **Surveys**
 - A list of rules is accepted just when each item is a rule, or a range that has one. It then gives every rule that it names and no others, each once, in the order of their canonical forms.
+- A list of seeds gives every seed that its items name and no others, each once, where it first comes. The items keep their order, and a range rises.
 - A run starts from the pattern, or from the picture that `soup` prints for its seed, placed as `find` places it.
 - A run has the preperiod and period that `find`'s search gives with the same limit, and the least and greatest population in that lap. It has none just when that search finds none.
 - A tally counts each of a rule's runs in exactly one row, the one for its outcome. The rows are in order, none is empty, and each has the longest preperiod of its runs and the lowest seed that has it.
@@ -114,7 +125,7 @@ These are about a command that runs to its end, with the rule, pattern and optio
 - `show` prints the generation that was asked for, cell for cell, with its population.
 - `rule` prints the canonical form.
 - `soup` prints its title, and then the cells that SplitMix64 gives for that seed, size and density, which depend on nothing else.
-- `survey` prints its heading, and then one row for each rule and seed, by rule and then by rising seed. With `--tally`, it prints each rule's tally instead.
+- `survey` prints its heading, and then one row for each rule and seed, by rule and then in the order of the list of seeds. With `--tally`, it prints each rule's tally instead.
 
 A command that refuses its rules, its pattern or a survey's mix of options has printed nothing.
 
@@ -129,4 +140,4 @@ A command that refuses its rules, its pattern or a survey's mix of options has p
 - That a survey's row is written as soon as its run ends.
 - The exit codes, and the reason and line number that a refusal gives.
 
-The tests also compare both reports with a cell-by-cell model that keeps every generation, and damaged patterns with a separate, plain reader. They compare a survey's rows with what `find` says of `soup`'s pictures, and a tally with those rows. That a survey's memory doesn't grow with its seeds was only measured by hand.
+The tests also compare both reports with a cell-by-cell model that keeps every generation, and damaged patterns with a separate, plain reader. They compare a survey's rows with what `find` says of `soup`'s pictures, a list's rows with those of each seed alone, and a tally with a survey's rows. That a survey's memory doesn't grow with the length of a range was only measured by hand.
