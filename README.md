@@ -107,31 +107,35 @@ These hold for every rule, grid and height.
 - A rule's canonical form reads back as that rule, so different rules never print alike. A rule is stored as just its two sets, so those with the same sets are the same rule.
 
 **Patterns**
-- A picture or RLE is accepted just when it's well formed and fits the grid. The grid then has every live cell of it, in the middle, and no others.
-- An RLE header's line that's accepted has no `$` or `!`, and doesn't end in `b` or `o`.
+- A picture or RLE is accepted just when it's well formed and fits the grid. The grid then has every live cell of it, in the middle, and no others. Cells in a part of the file that's taken for a comment or a header don't count: see "Where the proofs stop".
+- An RLE header is refused if its line seems to have cells joined to it: if it has a `$` or a `!`, or ends in `b` or `o`.
 
 **Surveys**
-- A list of rules is accepted just when each item is a rule, or a range that has one. It then gives every rule that it names and no others, each once, in the order of their canonical forms.
-- A list of seeds gives every seed that its items name and no others, each once, where it first comes. The items keep their order, and a range rises.
+- A list of rules is accepted just when each item is a rule, or a range with at least one rule in it. It then gives every rule that it names and no others, each once, in the order of their canonical forms.
+- Once a list of seeds has been read, every seed that it names is run, and no others. They're run in the written order, rising within a range, and a seed that's named twice is run only the first time. Reading the list is only tested.
 - A run starts from the pattern, or from the picture that `soup` prints for its seed, placed as `find` places it.
-- A run has the preperiod and period that `find`'s search gives with the same limit, and the least and greatest population in that lap. It has none just when that search finds none.
-- A tally counts each of a rule's runs in exactly one row, the one for its outcome. The rows are in order, none is empty, and each has the longest preperiod of its runs and the lowest seed that has it.
+- A run has the preperiod and period that `find` gives with the same limit, and the least and greatest population in one lap. It finds no repeat just when `find` wouldn't.
+- A tally counts each of a rule's runs in exactly one row, the one for its outcome. The rows come in the order `empty`, rising periods, `none`. Each row has at least one run, and gives the longest preperiod of its runs and the lowest seed with that preperiod. For `none`, it gives just the lowest seed.
 
 **Reports**
 
 These are about a command that runs to its end, with the rule, pattern and options that it was given. Each prints its report and nothing else.
 - A population is the number of live cells in the grid.
-- `find` prints the pair that the search found, and then the population of each generation from p to p + q - 1, in order. Or else it says that no repeat was found.
+- `find` prints the preperiod p and the period q that the search found, and then the population of each generation from p to p + q - 1, in order. Or else it says that no repeat was found.
 - `show` prints the generation that was asked for, cell for cell, with its population.
 - `rule` prints the canonical form.
-- `soup` prints its title, and then the cells that SplitMix64 gives for that seed, size and density, which depend on nothing else.
+- `soup` prints its title, and then the cells that the random number generator SplitMix64 gives for that seed, size and density, which depend on nothing else.
 - `survey` prints its heading, and then one row for each rule and seed, by rule and then in the order of the list of seeds. With `--tally`, it prints each rule's tally instead.
 
 A command that refuses its rules, its pattern or a survey's mix of options has printed nothing.
 
 ## Where the proofs stop
 - They start from the parsed command line and the pattern's text, and end at the bytes that are handed to standard output. They rely on Stet's standard library, and say nothing about a run that's out of memory.
-- src/formats.stet defines "well formed", and which cells a text stands for. That it agrees with NOTES.md is only tested. So is its way of telling a header's rule from cells that were joined to it, beyond what's said above. NOTES.md says how a count that's joined to a header, or the end of a picture that's cut short, can be lost unnoticed.
+- src/formats.stet defines "well formed", and which parts of a file are cells, comments and a header. That it agrees with NOTES.md is only tested.
+- So it isn't proved that every cell you meant is run. These are well formed, and lose cells with no warning:
+  - A file that starts with a `#` line is RLE, and the first `!` outside a `#` line ends it. So a picture with a `#` note above its `!` title is run as an empty grid.
+  - A picture that's cut short is run as a smaller pattern.
+  - A count that's joined to the end of an RLE header is read as part of the header.
 
 ## What's only tested
 - Parsing the command line, including the text of `--size` and `--seeds`, and reading the file or standard input.
@@ -140,4 +144,4 @@ A command that refuses its rules, its pattern or a survey's mix of options has p
 - That a survey's row is written as soon as its run ends.
 - The exit codes, and the reason and line number that a refusal gives.
 
-The tests also compare both reports with a cell-by-cell model that keeps every generation, and damaged patterns with a separate, plain reader. They compare a survey's rows with what `find` says of `soup`'s pictures, a list's rows with those of each seed alone, and a tally with a survey's rows. That a survey's memory doesn't grow with the length of a range was only measured by hand.
+The tests also compare `find` and `show` with a cell-by-cell model that keeps every generation, and damaged patterns with a separate, plain reader. They compare a survey's rows with what `find` says of `soup`'s pictures, a list's rows with those of each seed alone, and a tally with a survey's rows. That a survey's memory doesn't grow with the length of a range was only measured by hand.
