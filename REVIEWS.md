@@ -35,3 +35,22 @@ Settled as plain rules by the ticket for surveys, and listed only because they c
 - About 30 odd values of `--seeds`, odd numbers in other options, and about 75 odd pattern files: other formats, mixed formats, encodings, line ends and the largest counts.
 - Size. 22,000 shuffled seeds took 0.14 s, and all 262,144 rules 0.3 s. An endless range stayed at 700 kB. A picture of 10 million rows read back unchanged. A list of 7,000 seeds of 19 digits is too long for one argument on Linux, so the system refuses it before the program starts.
 - Links, folders, pipes, closed streams, a full disk, signals, grids too tall to hold, and a writer and a reader that each stall for two minutes.
+
+## 2027-01-07, second review, at 3254815
+No new bug. The one above is still there.
+
+It also happens with no `#` line, which is worth a test when it's fixed. `printf 'x = 3, y = 3\n! a glider\nbo$2bo$3o!\n'` is run as an empty grid, and a `!` line between two lines of cells loses the cells below it. README.md warns only of a file that starts with `#`.
+
+### For the owner to decide
+The four cases above still behave as listed. Here are two more, which NOTES.md's rules allow. Each exits with 0 and gives no warning.
+- **A number with thousands separators is read as a list of seeds.** `torus survey B3/S23 --seeds 1..1,000,000 -H 16 -n 1000 --tally` tallies two runs, of seeds 1 and 0, where a million were meant. Before lists, it was refused with exit code 2. I don't count it, since `1..1`, `000` and `000` are each a good item. Should an item with a leading zero be refused after a comma? That would also refuse a padded list such as `008,009,010`, and would still let `1..2,500` through.
+- **Cells that are joined to the end of a comment are lost.** The T of `printf '!Name: T OOO\n.O.\n'` is run as one cell, and the glider of `printf '#C note bo$2bo$\n3o!\n'` as a blinker. README.md says that cells in a comment don't count, and I see no sure way to tell them from its words.
+
+### What I tried
+- The release build, and grids of 10 to 300 rows, since the last review's model stopped at 9 and the step's loop is vectorized. 5,232 random pictures and RLE files went through both builds, and all matched a separate Python model byte for byte. They had patterns that fill the grid, Golly's headers, split counts, CR LF, limits of preperiod + period and one less, and generations up to 2^63 - 1.
+- 400 surveys of one seed or one range, against the program as it was before lists. Every output and exit code was the same.
+- A tally of 27,000 runs, with periods up to 8,704, against one counted from the survey's rows.
+- The command line: extra and empty arguments, spaces in lists, repeated options, odd file names, `..` through a link, and other programs' notations for rules.
+- Input from a terminal, a non-blocking pipe, a named pipe with a late writer and a half-read file, and a pattern that's replaced during a survey. A hang-up or a reset partway through the input exits with 2.
+- Output to a terminal and a non-blocking pipe, four surveys appending to one file, and a hang-up under `nohup`. Nothing was lost. A limit on file size that cuts off even the last byte exits with 3.
+- Size. A list of 9,000 rules took 0.2 s, 4,000 ranges of 512 rules 6 s, 9,000 nested ranges of seeds 0.1 s, and 26 MB of RLE on one line 0.3 s. A million steps at 128x128 took 1.5 s.
