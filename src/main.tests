@@ -62,6 +62,34 @@ test "a pattern whose first cells share the header's line isn't run without them
   })
 }
 
+const early_end: Str = "a ! that starts a line ends an RLE pattern, but more follows; start every note with # in RLE, or with ! in a picture, or else delete what follows"
+
+test "a pattern isn't run without the cells below a line that starts with !" with scenarios {
+  command = each("find B3/S23 -", "show B3/S23 -", "survey B3/S23 - -n 600 --tally")
+  (pattern, line_number) = each(
+    ("# period 9\n!soup 35, 6x5, density 40\n.OOO..\n....O.\n...OOO\nO.O..O\n...OOO\n", 2),
+    ("x = 3, y = 3\n! a glider\nbo$2bo$3o!\n", 2),
+    ("#N Glider\nx = 3, y = 3\nbo$2bo$\n  !\n\n3o!\n", 4),
+  )
+  with_tool(() => {
+    expect run_command("{command} -H 8", input: pattern)
+      == refusal("line {line_number}: {early_end}")
+  })
+}
+
+test "RLE still runs if only comments follow its ! line, or its ! comes after cells"
+    with scenarios {
+  (pattern, cycle) = each(
+    ("x = 3, y = 1\n3o\n! a blinker\n\n#C found by hand\n", "period: 2\npopulation: 3 3"),
+    ("x = 0, y = 0, rule = B3/S23\n!\n", "period: 1\npopulation: 0"),
+    ("3o!\n! and a block\n2o$2o!\n", "period: 2\npopulation: 3 3"),
+  )
+  with_tool(() => {
+    expect run_command("find B3/S23 - -H 8", input: pattern)
+      == CommandResult { stdout: "rule: B3/S23\ngrid: 128x8\npreperiod: 0\n{cycle}\n" }
+  })
+}
+
 test "find prints the cycle, with populations from its first generation" with scenarios {
   with_tool(() => {
     expect run_command("find s23b3 - -H 8", input: "OO\nO\n...O\n..OO") == CommandResult {
