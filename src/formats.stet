@@ -204,10 +204,47 @@ pub spec fn Rle.is_readable(self, grid_height: Int) -> Bool {
   @is_sound() and @pattern().fits(grid_height)
 }
 
+// The lines that an editor may show for one line.
+pub spec fn shown_lines(line: [u8]) -> List<List<u8>> {
+  line
+    .replace("\r", "\n")
+    .replace("\u{b}", "\n")
+    .replace("\u{c}", "\n")
+    .replace("\u{85}", "\n")
+    .replace("\u{2028}", "\n")
+    .replace("\u{2029}", "\n")
+    .parts('\n')
+}
+
+pub spec fn are_blank_or_comments(lines: [List<u8>]) -> Bool {
+  every line in lines { line.trim().size == 0 or line.trim().starts_with("#") }
+}
+
+// Whether all that an editor may show below line `at` is blank lines and # comments.
+pub spec fn has_only_comments_below(lines: [Str], at: Int) -> Bool {
+  require 0 <= at < lines.size
+
+  are_blank_or_comments(shown_lines(lines[at].trim())[1..])
+    and every later in at + 1..lines.size { are_blank_or_comments(shown_lines(lines[later].bytes)) }
+}
+
+// Whether the closing ! starts its line and has more than comments below it, so may be a note.
+pub spec fn may_end_at_note(lines: [Str]) -> Bool {
+  any at, line in lines {
+    not rle_parts(lines[..at]).is_closed
+      and line.trim().starts_with("!")
+      and not has_only_comments_below(lines, at)
+  }
+}
+
 // The pattern that lines of RLE stand for, or none if they aren't RLE.
 pub spec fn rle(lines: [Str]) -> Pattern? {
   parts = rle_parts(lines)
-  if parts.is_closed and parts.is_sound() { parts.pattern() } else { none }
+  if parts.is_closed and parts.is_sound() and not may_end_at_note(lines) {
+    parts.pattern()
+  } else {
+    none
+  }
 }
 
 // The pattern that a text stands for, in either format.
@@ -229,4 +266,16 @@ pub proof fn header_hides_no_runs(line: [u8]) {
     field_hides_no_runs("y", y)
     if after_y is some(rest) { field_hides_no_runs("rule", rest) }
   }
+}
+
+// A line that starts with ! never hides cells. A line of RLE only goes unread if it's blank or a
+// comment, or if it's below a ! that ends a line of runs.
+pub proof fn notes_hide_no_cells(lines: [Str], unread: Int) {
+  require rle(lines) is not none
+  require 0 <= unread < lines.size, rle_parts(lines[..unread]).is_closed
+  claim are_blank_or_comments(shown_lines(lines[unread].bytes)) or any line in lines[..unread] {
+    line.trim().has('!') and not line.trim().starts_with("!") and not line.trim().starts_with("#")
+  }
+
+  some_line_closes(lines, unread)
 }

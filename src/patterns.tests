@@ -159,6 +159,7 @@ const samples: List<Text> = [
   "x = 3, y = 3, rule = B3/S23\r\nbo$2bo$\r\n3o! a",
   "!a\n.O\n\n*O",
   "x=1,y=1,rule=s23/b3\no!",
+  "#a\n2o\n ! b\n\n#C o\r\n #",
 ]
 
 test "a damaged pattern is read as the plain reader reads it, or refused by both" (
@@ -265,5 +266,31 @@ test "whichever way each line is broken, a pattern keeps all its cells or is ref
     if read_or_none(text, 3) is some(grid) {
       expect (text, grid) == (text, parse(".O.\n..O\nOOO", 3))
     }
+  }
+}
+
+const gliders: List<List<Text>> = [
+  [".O.", "..O", "OOO"],
+  ["x = 3, y = 3", "bo$", "2bo$", "3o!"],
+  ["bo$", "2bo$", "3o", "!"],
+]
+
+const notes: List<Text> = ["!", "! a glider", " \t!soup 35, 6x5", "!!", "#", "#C a glider!", " # 9"]
+
+data Note { place: u8, text: u8, line_break: u8 }
+
+test "whatever notes come between its lines, a pattern keeps all its cells or is refused" (
+  drawn: [Note; 3],
+) {
+  var lines = gliders[each(0..gliders.size)].map(line => "{line}\n")
+  for note in drawn {
+    ending = line_breaks[Int(note.line_break) % line_breaks.size]
+    lines.insert(Int(note.place) % (lines.size + 1), notes[Int(note.text) % notes.size] + ending)
+    text = lines.join("")
+    if read_or_none(text, 3) is some(grid) {
+      expect (text, grid) == (text, parse(".O.\n..O\nOOO", 3))
+    }
+
+    expect (text, read_or_none(text, 3)) == (text, plainly_read(text, 3))
   }
 }

@@ -30,9 +30,10 @@ fn picture_box(lines: [Str]) -> Picture? {
 
 fn rle_box(lines: [Str]) -> Picture? {
   var size: (Int, Int)? = none, runs = ""
-  for untrimmed in lines {
+  for index, untrimmed in lines {
     line = untrimmed.trim()
     if runs.has('!') { break }
+    if line.starts_with("!") and has_more_than_comments(line, lines[index + 1..]) { return none }
     if line.starts_with("#") {
       if has_line_break(line) { return none }
     } else if line.starts_with("x") and size is none and runs.is_empty() {
@@ -52,8 +53,23 @@ fn rle_box(lines: [Str]) -> Picture? {
   box.map(row => row.pad_end(width, '.'))
 }
 
-fn has_line_break(line: Str) -> Bool {
-  line.char_list().any(char => Int(char) is 0x0a..=0x0d | 0x85 | 0x2028 | 0x2029)
+fn is_line_break(char: Char) -> Bool { Int(char) is 0x0a..=0x0d | 0x85 | 0x2028 | 0x2029 }
+
+fn has_line_break(line: Str) -> Bool { line.char_list().any(is_line_break) }
+
+fn has_more_than_comments(closing_line: Str, later: [Str]) -> Bool {
+  var is_in_comment = true
+  for char in "{closing_line}\n{later.join("\n")}".chars {
+    if is_line_break(char) {
+      is_in_comment = false
+      continue
+    }
+
+    if char == '#' { is_in_comment = true }
+    if not is_in_comment and char is not ' ' | '\t' { return true }
+  }
+
+  false
 }
 
 fn drawn(runs: Str) -> Picture? {

@@ -113,6 +113,19 @@ pub proof fn more_lines_mend_nothing(lines: [Str], done: Int, grid_height: Int) 
   }
 }
 
+proof fn some_line_closes(lines: [Str], done: Int) {
+  require 0 <= done <= lines.size, rle_parts(lines[..done]).is_closed
+  claim any at in 0..done {
+    not rle_parts(lines[..at]).is_closed
+      and lines[at].trim().has('!')
+      and not lines[at].trim().starts_with("#")
+  }
+
+  decreases done
+
+  if done > 0 and rle_parts(lines[..done - 1]).is_closed { some_line_closes(lines, done - 1) }
+}
+
 proof fn field_hides_no_runs(name: [u8], field: [u8]) {
   require not name.has('$'), not name.has('!')
   claim if value_of(name, field) is some(value)
