@@ -1,7 +1,7 @@
 # Notes
 
 ## Open questions
-- Should a seed that a list names twice be run twice? The ticket for lists says to run each item's seeds, but rule 9 says that each pattern is run exactly once, and a second run would count one soup twice in a tally. Rule 9 is kept, so `--seeds 5,3..6,3` runs 5, 3, 4 and 6.
+- Below a closing `!` that starts its line, does a lone CR, or another of the line breaks listed under "Patterns", begin a later line? The ticket doesn't say, and lines otherwise end only with LF or CR LF. I take it that it does, since `! a glider`, a CR and `bo$2bo$3o!` would otherwise lose the glider, against rules 7 and 12. So that file is refused, and one with only `#` comments after such a break still runs.
 
 ## Rules that must always hold
 1. Shifting a row by one column carries the edge cell around to the other side. No live cell is lost or created.
@@ -15,6 +15,7 @@
 9. Each rule that I asked for is run on each pattern exactly once, and no other rule is. A tally counts each run in exactly one row.
 10. A seed, size and density always give the same soup.
 11. A seed's row is the same in a list as when I survey that seed alone.
+12. A line that starts with `!` never makes the program drop the cells on the lines below it. They're run, or the file is refused.
 
 ## Other rules
 ### Running
@@ -27,15 +28,17 @@
 
 ### Patterns
 - A pattern that starts with `.`, `O`, `*` or `!` is a picture, and any other is RLE.
-- A pattern's lines end with LF or CR LF. A comment line with any other line break inside it is refused, since cells may follow that. Those are a lone CR, a vertical tab, a form feed, U+0085, U+2028 and U+2029.
+- A pattern's lines end with LF or CR LF. A comment line with any other line break inside it is refused, since cells may follow that, unless RLE has already ended. Those are a lone CR, a vertical tab, a form feed, U+0085, U+2028 and U+2029.
 - In a picture, a line that starts with `!` is a comment, a short line ends in dead cells, and a blank line is a dead row unless no cells follow it. A picture with no cells at all is refused.
 - A picture isn't checked against the population in its first line, even if `show` printed it. It has no mark at its end, so one that's cut short is run as a smaller pattern, with no warning.
-- RLE needs its closing `!`, but no header. It has only two states, `b` and `o`. Whatever follows the `!` is a comment.
+- RLE needs its closing `!`, but no header. It has only two states, `b` and `o`. The rest of the `!` line is a comment.
+- If the closing `!` is the first thing on its line, spaces aside, every later line has to be blank or a `#` comment, or the file is refused. Spaces are ASCII ones, as elsewhere in RLE. Below any other closing `!`, everything is a comment.
+- Cells that are joined to the end of a comment are part of the comment, with no warning.
 - In RLE, a line that starts with `#` is a comment, and spaces may come between runs. A run's count is from 1 to 2^56, and a line break may split it. More than 2^56 row ends in all are refused, even if no cells follow them.
 - An RLE header has its line to itself, and has `x`, `y`, an optional `rule` and nothing else.
 - Any one word is taken for a header's rule, unless it may have cells joined to it. It's refused if it has a `$` or a `!`, ends in `b`, ends in an `o` that only digits and `b`s follow, or ends in a `b` and digits without being a rule such as `s23/b3`.
 - An RLE header's size needn't match its cells, since it may give a margin. So a count that's joined to a header is read as the header's own digits, with no warning: `rule = B3/S232` and then `o!` is one cell, and so is `x = 2, y = 12` and then `o!`.
-- A second pattern in a file isn't refused. After RLE it's a comment, so only the first is run. Two pictures are run as one, the first above the second.
+- A second pattern after RLE is a comment, so only the first is run, unless the first one's closing `!` starts its line, which refuses the file. Two pictures are run as one, the first above the second.
 - What's centered is the box of all the cells that a pattern writes, dead ones included, enlarged to an RLE header's size. That box has to fit the grid. An odd spare row or column goes below or to the right.
 
 ### Soups

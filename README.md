@@ -41,7 +41,9 @@ A chaotic rule may not repeat in your lifetime, so you can give `--max-steps N`.
 
 A pattern is a file, or `-` for standard input. It's either RLE or a plaintext picture, with `.` for a dead cell and `O` or `*` for a live one. It's put in the middle of the grid. The rule on the command line is the one that runs, whatever an RLE header says.
 
-A file holds one pattern. A second one after RLE is ignored, and two pictures are run as one.
+A note starts with `!` in a picture, and with `#` in RLE. A file that starts with a `#` note is RLE, where a `!` ends the pattern. If that `!` is the first thing on its line, spaces aside, it may have been meant as a note, so the file is refused unless every later line is blank or a `#` comment.
+
+A file holds one pattern. A second one after RLE is ignored, unless that rule refuses the file, and two pictures are run as one.
 
 The exit code is 0 for an answer, 1 if `find` reached its limit (a finished survey exits with 0 even if its runs did), 2 for bad input, 3 if output was lost, and 102 if the grid needs more memory than the system will give. A reader that stops early, as `head` does, ends the program quietly with 141.
 
@@ -108,6 +110,7 @@ These hold for every rule, grid and height.
 
 **Patterns**
 - A picture or RLE is accepted just when it's well formed and fits the grid. The grid then has every live cell of it, in the middle, and no others. Cells in a part of the file that's taken for a comment or a header don't count: see "Where the proofs stop".
+- A line that starts with `!` never hides the cells below it. In a picture they're run, and RLE that ends at such a line is refused unless only blank lines and `#` comments follow.
 - An RLE header is refused if its line seems to have cells joined to it: if it has a `$` or a `!`, or ends in `b` or `o`.
 
 **Surveys**
@@ -133,7 +136,8 @@ A command that refuses its rules, its pattern or a survey's mix of options has p
 - They start from the parsed command line and the pattern's text, and end at the bytes that are handed to standard output. They rely on Stet's standard library, and say nothing about a run that's out of memory.
 - src/formats.stet defines "well formed", and which parts of a file are cells, comments and a header. That it agrees with NOTES.md is only tested.
 - So it isn't proved that every cell you meant is run. These are well formed, and lose cells with no warning:
-  - A file that starts with a `#` line is RLE, and the first `!` outside a `#` line ends it. So a picture with a `#` note above its `!` title is run as an empty grid.
+  - Cells that are joined to the end of a comment are part of the comment.
+  - A `!` that comes after runs on its line ends RLE, whatever follows.
   - A picture that's cut short is run as a smaller pattern.
   - A count that's joined to the end of an RLE header is read as part of the header.
 

@@ -18,6 +18,7 @@ pub table Problem | message: LogLine {
   bad_run         | "RLE has only b, o, $ and !, and a picture starts with ., O, * or !"
   bad_count       | "a run's count has to be from 1 to 2^56, and be followed by b, o or $"
   no_end          | "the RLE pattern has no ! at its end, so it may have been cut short"
+  early_end       | "a ! that starts a line ends an RLE pattern, but more follows; start every note with # in RLE, or with ! in a picture, or else delete what follows"
 }
 
 pub data BadPattern { problem: Problem, line_number: Int? = none }
@@ -199,11 +200,39 @@ fn read_rle(lines: [Str], grid_height: Height) -> Canvas {
       fail BadPattern { problem, line_number: index + 1 }
     }
 
-    if reader.stage is :ended { return reader.canvas }
+    if reader.stage is :ended {
+      proof formats.closing_line_decides(lines, index)
+
+      // A picture's notes start with a !, so this may be a note and not the end.
+      if line.trim().starts_with("!") and not has_only_comments_below(lines, index) {
+        fail BadPattern { problem: :early_end, line_number: index + 1 }
+      }
+
+      return reader.canvas
+    }
   }
 
   fail BadPattern { problem: :no_end }
 }
+
+fn has_only_comments_below(lines: [Str], at: Size) -> Bool {
+  require at < lines.size
+  claim result == formats.has_only_comments_below(lines, at)
+
+  shown_lines(lines[at].trim())[1..].all(shown => is_blank_or_comment(shown))
+    and lines[at + 1..].all(line => shown_lines(line).all(shown => is_blank_or_comment(shown)))
+}
+
+// The lines that an editor may show for one line.
+fn shown_lines(line: Str) -> List<Text> {
+  claim result == formats.shown_lines(line.bytes)
+
+  var text: Text = line
+  for line_break in other_line_breaks { text = text.replace(line_break, "\n") }
+  text.split('\n').map(shown => "{shown}")
+}
+
+fn is_blank_or_comment(line: Str) -> Bool { line.trim().get(0) is none | some('#') }
 
 type Stage = before_header | in_runs | ended
 

@@ -146,6 +146,21 @@ test "a comment that ends with a Unicode line separator doesn't swallow the next
     == refusal(:bad_line_end, 1)
 }
 
+test "only blank lines and # comments may follow a closing ! that starts its line" {
+  closing = each("!", " \t! 2o!")
+  for rest in ["", "\n", "\r\n \t\r\n", "\n\n  #C 2o!\n#", "\r\r\n#C a\r#C b\u{2028}\u{b}"] {
+    expect parse("o\n{closing}{rest}", 1) == parse("O", 1)
+  }
+
+  for rest in ["\no!", "\n!", "\nwords", "\n\n#C a\n.O\n#C b", "\ro!", "\n#C a\u{2028}o!"] {
+    expect failure_of("o\n{closing}{rest}", 1) == refusal(:early_end, 2)
+  }
+}
+
+test "anything may follow a closing ! that doesn't start its line" {
+  expect parse(each("o!", "o !", "o\n$!", "#C !\no!") + "\n! a block\n2o$2o!", 1) == parse("O", 1)
+}
+
 fn read_or_none(text: Str, height: Height) -> List<Row>? {
   parse(text, height) catch _ { return none }
 }

@@ -113,6 +113,26 @@ pub proof fn more_lines_mend_nothing(lines: [Str], done: Int, grid_height: Int) 
   }
 }
 
+// Only one line closes RLE, so it alone settles whether the end may be a note.
+pub proof fn closing_line_decides(lines: [Str], at: Int) {
+  require 0 <= at < lines.size
+  require not rle_parts(lines[..at]).is_closed, rle_parts(lines[..at + 1]).is_closed
+  claim may_end_at_note(lines)
+    == (lines[at].trim().starts_with("!") and not has_only_comments_below(lines, at))
+
+  prove every later in at + 1..lines.size { rle_parts(lines[..later]).is_closed } by {
+    more_lines_mend_nothing(lines[..later], at + 1, 0)
+  }
+
+  prove every earlier in 0..at { not rle_parts(lines[..earlier + 1]).is_closed } by {
+    more_lines_mend_nothing(lines[..at], earlier + 1, 0)
+  }
+
+  prove every earlier in 0..at { not lines[earlier].trim().starts_with("!") } by {
+    prove not rle_parts(lines[..earlier + 1]).is_closed
+  }
+}
+
 proof fn some_line_closes(lines: [Str], done: Int) {
   require 0 <= done <= lines.size, rle_parts(lines[..done]).is_closed
   claim any at in 0..done {
