@@ -319,6 +319,37 @@ test "survey refuses bad input before it prints anything" with scenarios {
   with_tool(() => { expect run_command("survey {arguments}") == refusal(message) })
 }
 
+test "a number with thousands separators isn't run as a list of seeds" with scenarios {
+  (list, item) = each(
+    ("1..1,000,000", "000"),
+    ("1..10,000", "000"),
+    ("1,000..2,500", "000..2"),
+    ("008,009", "009"),
+    ("5..1,050,000", "050"),
+  )
+  with_tool(() => {
+    expect run_command("survey B3/S23 --seeds {list} -H 16 -n 1000 --tally") == refusal(
+      "--seeds has \"{item}\" after a comma; numbers have no thousands separators, and only the first item may have a leading zero (see --help)"
+    )
+  })
+}
+
+test "a zero may be a seed, or lead a list, the end of a range or another number" with scenarios {
+  with_tool(() => {
+    expect run_command("survey B3/S23 --seeds 007,0,1..02,500 --size 5x5 -H 8 -n 100") == tabbed([
+      "rule seed preperiod period min max",
+      "B3/S23 7 13 1 7 7",
+      "B3/S23 0 3 2 3 3",
+      "B3/S23 1 - - - -",
+      "B3/S23 2 15 2 6 6",
+      "B3/S23 500 12 2 6 6",
+    ])
+
+    expect run_command("survey B3/S23 --seeds 7,0..00 --size 05x05 --density 050 -H 08 -n 0100")
+      == tabbed(["rule seed preperiod period min max", "B3/S23 7 13 1 7 7", "B3/S23 0 3 2 3 3"])
+  })
+}
+
 test "survey runs the soup of each seed" with scenarios {
   with_tool(() => {
     expect run_command("survey B3/S23 --seeds 8..13 --size 5x5 -H 8 -n 60") == tabbed([
