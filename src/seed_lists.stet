@@ -15,10 +15,30 @@ pub SeedList is FromText {
     "has to be A or A..B, from 0 to 2^63 - 1 and with A at most B, or several joined by commas"
 
   fn read(text: Str) -> SeedList? {
+    spec written = text.split(',').list()
+    claim (result is not none) == is_list(written)
+    claim if result is some(list) { spells(written, list.items) }
+
     var items = List<Seeds>()
     for item in text.split(',') { items.push(try Seeds.read(item)) }
     SeedList { items }
   }
+}
+
+// Whether item `at` follows a comma and starts as the 050 of 1,050 does, with a 0 and then a digit.
+pub spec fn looks_like_thousands(written: [Str], at: Int) -> Bool {
+  0 < at < written.size and written[at].bytes is ['0', '0'..='9', ..]
+}
+
+pub spec fn is_list(written: [Str]) -> Bool {
+  every at, item in written {
+    Seeds.read(item) is not none and not looks_like_thousands(written, at)
+  }
+}
+
+// Whether the items are just those that were written, in the same order.
+pub spec fn spells(written: [Str], items: [Seeds]) -> Bool {
+  items.size == written.size and every at, item in items { Seeds.read(written[at]) == item }
 }
 
 // The seeds of each range in turn.

@@ -43,6 +43,19 @@ test "a list with a blank item, a space or a bad item is refused" {
   expect SeedList.read(text) is none
 }
 
+type Group = Int where 0 <= it <= 999
+
+// A group of 100 or more can't be told from a seed, so a number with only those is still a list.
+test "a number with separators is refused, wherever it is, if any later group is under 100" (
+  first: Group,
+  groups: [Group; 3],
+) {
+  later = groups[..each(1..=3)]
+  number = "{first}," + later.map(group => group.zero_pad(3)).join(",")
+  text = each("", "7,", "0..") + number + each("", ",7", "..1000")
+  expect (text, SeedList.read(text) is none) == (text, later.any(group => group < 100))
+}
+
 // Items are drawn from just a few seeds, so that they often overlap.
 type Offset = Int where 0 <= it <= 20
 data Drawn { one_end: Offset, other_end: Offset }
