@@ -55,10 +55,11 @@
 ### Surveys
 - A list of rules has no spaces and no blank items. One bad rule or one range with no rules in it refuses the whole list.
 - A list of seeds has no spaces and no blank items either, and one bad item refuses the whole list.
+- An item that follows a comma is refused if it begins with a 0 and then another digit. The message quotes the first such item, even if an earlier one is bad in another way, as in `5..1,000`. A zero may lead the first item, the upper end of a range, or any other option's number.
 - For each rule, a list's items are run in the order in which they're written, rising within a range. A seed that's named more than once is run only where it first comes, with no warning.
 - Where a tally's row gives the lowest seed, that's the lowest by number, wherever it comes in the list.
 - Exactly one of PATTERN and `--seeds` is given. `--size` and `--density` are refused with a PATTERN, even at their default values.
-- An option that's given twice takes its last value, as in the other commands. So a second `--seeds` replaces the first.
+- An option that's given twice takes its last value, as in the other commands. So a second `--seeds` replaces the first, which isn't checked.
 - A soup that's taller than the grid is refused, even if its rows are dead.
 - Bad input is refused before anything is printed.
 - A run's row is written when the run ends, and a tally's rows when their rule's last run ends, even into a pipe or a file.

@@ -72,6 +72,8 @@ In place of a pattern, `--seeds` runs the soup of each seed in a list, and takes
     B3/S23     11         3          1          0          0
     B3/S23     12         45         1          10         10
 
+Numbers have no thousands separators. To catch them, a list is refused if an item after a comma begins with a 0 and then another digit, as in `1..1,000,000` or `008,009`. That can't catch them all: `1..2,500` is seeds 1, 2 and 500, with no warning.
+
 `--tally` counts each rule's runs by their outcome: `empty` if the cycle is just the empty grid, or else its period, or `none` if no repeat was found. A row has the longest preperiod of its runs, and the lowest seed that has it. For `none`, it has just the lowest seed. That's the lowest by number, wherever it comes in the list.
 
     $ out/torus survey B3/S23 --seeds 1..40 --size 6x5 --density 40 -H 8 -n 100 --tally
@@ -115,7 +117,7 @@ These hold for every rule, grid and height.
 
 **Surveys**
 - A list of rules is accepted just when each item is a rule, or a range with at least one rule in it. It then gives every rule that it names and no others, each once, in the order of their canonical forms.
-- Once a list of seeds has been read, every seed that it names is run, and no others. They're run in the written order, rising within a range, and a seed that's named twice is run only the first time. Reading the list is only tested.
+- A list of seeds is accepted just when each item is a seed or a range, and no item after a comma begins with a 0 and then another digit. Every seed that it names is then run, and no others. They're run in the written order, rising within a range, and a seed that's named twice is run only the first time. Reading one item as a seed or a range is only tested.
 - A run starts from the pattern, or from the picture that `soup` prints for its seed, placed as `find` places it.
 - A run has the preperiod and period that `find` gives with the same limit, and the least and greatest population in one lap. It finds no repeat just when `find` wouldn't.
 - A tally counts each of a rule's runs in exactly one row, the one for its outcome. The rows come in the order `empty`, rising periods, `none`. Each row has at least one run, and gives the longest preperiod of its runs and the lowest seed with that preperiod. For `none`, it gives just the lowest seed.
@@ -130,7 +132,7 @@ These are about a command that runs to its end, with the rule, pattern and optio
 - `soup` prints its title, and then the cells that the random number generator SplitMix64 gives for that seed, size and density, which depend on nothing else.
 - `survey` prints its heading, and then one row for each rule and seed, by rule and then in the order of the list of seeds. With `--tally`, it prints each rule's tally instead.
 
-A command that refuses its rules, its pattern or a survey's mix of options has printed nothing.
+A command that refuses its rules, its pattern, its seeds or a survey's mix of options has printed nothing.
 
 ## Where the proofs stop
 - They start from the parsed command line and the pattern's text, and end at the bytes that are handed to standard output. They rely on Stet's standard library, and say nothing about a run that's out of memory.
@@ -142,10 +144,10 @@ A command that refuses its rules, its pattern or a survey's mix of options has p
   - A count that's joined to the end of an RLE header is read as part of the header.
 
 ## What's only tested
-- Parsing the command line, including the text of `--size` and `--seeds`, and reading the file or standard input.
+- Parsing the command line, including the text of `--size` and of each item in `--seeds`, and reading the file or standard input.
 - That a command with good input runs to its end, that `show` does skip laps, and what happens when output is lost.
 - That a soup that fits the grid is always a well-formed picture. That's also checked on every run.
 - That a survey's row is written as soon as its run ends.
-- The exit codes, and the reason and line number that a refusal gives.
+- The exit codes, and the reason, line number or item that a refusal gives.
 
 The tests also compare `find` and `show` with a cell-by-cell model that keeps every generation, and damaged patterns with a separate, plain reader. They compare a survey's rows with what `find` says of `soup`'s pictures, a list's rows with those of each seed alone, and a tally with a survey's rows. That a survey's memory doesn't grow with the length of a range was only measured by hand.

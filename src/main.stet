@@ -10,7 +10,7 @@ import ./rows
 import ./reports
 import ./rule_lists
 import ./rules { Rule }
-import ./seed_lists { SeedList }
+import ./seed_lists
 import ./soups { Density, Dimensions, Seed, Seeds, Soup }
 import ./surveys { Batch, Starts, Survey }
 import ./tallies
@@ -48,7 +48,7 @@ data SoupOptions {
 data SurveyOptions {
   height: Height,     // the number of rows in the grid
   max_steps: Steps,   // give up on a run if generations 0 to N are all different
-  seeds: SeedList?,   // run the soups of these seeds, such as 35,3,10..12, in place of a PATTERN
+  seeds: Text?,       // run the soups of these seeds, such as 35,3,10..12, in place of a PATTERN
   size: Dimensions?,  // each soup's width and height (16x16 by default)
   density: Density?,  // the percent chance that a soup's cell is alive (50 by default)
   tally: Bool,        // count each rule's runs by their outcome
@@ -201,7 +201,8 @@ fn load_starts(pattern: cli.FileOrDash?, options: SurveyOptions) -> Starts {
   claim if succeeds and pattern is none {
     result is :soups(batch)
       and options.seeds is some(list)
-      and seed_lists.seeds_in(batch.seeds) == seed_lists.running_order(list.items)
+      and seed_lists.is_list(list.split(',').list())
+      and seed_lists.seeds_in(batch.seeds) == seed_lists.running_order(seed_lists.parse(list).items)
       and batch.size == (options.size else Dimensions { width: 16, height: 16 })
       and batch.density == (options.density else 50)
       and batch.height == options.height
@@ -216,10 +217,11 @@ fn load_starts(pattern: cli.FileOrDash?, options: SurveyOptions) -> Starts {
       :pattern(patterns.parse(read_text(source), options.height))
     }
     (none, some(list)) => {
+      seeds = seed_lists.parse(list).without_repeats()
       size = options.size else soups.default_size
       density = options.density else soups.default_density
       if size.height > options.height { fail patterns.BadPattern { problem: :too_tall } }
-      :soups(Batch { seeds: list.without_repeats(), size, density, height: options.height })
+      :soups(Batch { seeds, size, density, height: options.height })
     }
     else => fail cli.invalid("torus", "a survey needs either a PATTERN or --seeds, and not both")
   }
@@ -367,6 +369,7 @@ fn main() -> u8 {
       io.Error(reason) => io.report(2, "torus: {reason}")
       rules.BadRule(reason) => io.report(2, "torus: {reason}")
       rule_lists.EmptyRange(reason) => io.report(2, "torus: {reason}")
+      seed_lists.BadList(reason) => cli.report(cli.invalid("torus", "--seeds {reason}"))
       patterns.BadPattern(reason) => io.report(2, "torus: {reason}")
     }
   }

@@ -6,23 +6,31 @@ import ./soups { Seeds }
 // The items as they were written, so they may overlap.
 pub data SeedList { items: List<Seeds> } where items.size > 0
 
-pub SeedList is Shown {
-  fn text(self) -> Text { @items.map(item => "{item}").join(",") }
+pub type BadList = bad_item | leading_zero(Text)
+
+// The option's name goes in front of this.
+BadList is Shown {
+  fn text(self) -> LogLine {
+    match self {
+      :bad_item =>
+        "has to be A or A..B, from 0 to 2^63 - 1 and with A at most B, or several joined by commas"
+      :leading_zero(item) => "has {quoted_line(item)} after a comma; numbers have no thousands separators, and only the first item may have a leading zero"
+    }
+  }
 }
 
-pub SeedList is FromText {
-  misfit =
-    "has to be A or A..B, from 0 to 2^63 - 1 and with A at most B, or several joined by commas"
+pub fn parse(text: Str) -> SeedList {
+  spec written = text.split(',').list()
+  claim succeeds == is_list(written)
+  claim if succeeds { spells(written, result.items) }
 
-  fn read(text: Str) -> SeedList? {
-    spec written = text.split(',').list()
-    claim (result is not none) == is_list(written)
-    claim if result is some(list) { spells(written, list.items) }
-
-    var items = List<Seeds>()
-    for item in text.split(',') { items.push(try Seeds.read(item)) }
-    SeedList { items }
+  // This comes first, since separators can make a bad item too, as they do the 5..1 of 5..1,000.
+  items = text.split(',').list()
+  for item in items[1..] {
+    if item.bytes is ['0', '0'..='9', ..] { fail BadList.leading_zero(item) }
   }
+
+  SeedList { items: items.map(item => Seeds.read(item) else fail BadList.bad_item) }
 }
 
 // Whether item `at` follows a comma and starts as the 050 of 1,050 does, with a 0 and then a digit.

@@ -1,17 +1,19 @@
 import ./soups { Seed }
 
 fn to_run(text: Str) -> Text {
-  list = SeedList.read(text) else panic("the list is refused")
-  list.without_repeats().map(range => "{range}").join(" ")
+  parse(text).without_repeats().map(range => "{range}").join(" ")
 }
 
 test to_run {
   "35,3,10..12"     => "35..35 3..3 10..12"
   "21..40,1..20"    => "21..40 1..20"
-  "7,007,7..7"      => "7..7"
+  "007,7,7..007"    => "7..7"
   "5,3..6,3"        => "5..5 3..4 6..6"
   "4..8,6..10,2..4" => "4..8 9..10 2..3"
   "1..9,3..4,8..12" => "1..9 10..12"
+  "5,0"             => "5..5 0..0"
+  "5,0..3"          => "5..5 0..3"
+  "1..2,500"        => "1..2 500..500"
   "8,2,5..6,0..9"   => "8..8 2..2 5..6 0..1 3..4 7..7 9..9"
 }
 
@@ -21,7 +23,9 @@ test "ranges can overlap at the first seed and at the last" {
   expect to_run("0..{last},0..{last}") == "0..{last}"
 }
 
-test "a list reads back from its text" (list: SeedList) { expect SeedList.read("{list}") == list }
+test "a list reads back from its text" (list: SeedList) {
+  expect parse(list.items.map(item => "{item}").join(",")) == list
+}
 
 test "a list with a blank item, a space or a bad item is refused" {
   text = each(
@@ -40,7 +44,23 @@ test "a list with a blank item, a space or a bad item is refused" {
     "1..,3",
     "3,9223372036854775808",
   )
-  expect SeedList.read(text) is none
+  expect parse(text) fails :bad_item
+}
+
+fn failure_of(text: Str) -> BadList? {
+  _ = parse(text) catch e { return e }
+  none
+}
+
+test "the first item with a leading zero after a comma is named, whatever else is wrong" {
+  (text, item) = each(
+    ("7,007,7..7", "007"),
+    ("00,00", "00"),
+    ("1,0,01..5,02", "01..5"),
+    ("9..7,,x,000", "000"),
+    ("1,00x", "00x"),
+  )
+  expect failure_of(text) == BadList.leading_zero(item)
 }
 
 type Group = Int where 0 <= it <= 999
@@ -53,7 +73,7 @@ test "a number with separators is refused, wherever it is, if any later group is
   later = groups[..each(1..=3)]
   number = "{first}," + later.map(group => group.zero_pad(3)).join(",")
   text = each("", "7,", "0..") + number + each("", ",7", "..1000")
-  expect (text, SeedList.read(text) is none) == (text, later.any(group => group < 100))
+  expect (text, failure_of(text) is not none) == (text, later.any(group => group < 100))
 }
 
 // Items are drawn from just a few seeds, so that they often overlap.
