@@ -89,6 +89,8 @@ pub fn SeedList.without_repeats(self) -> List<Seeds> {
   for at, item in @items {
     // `earlier` has the items that are done, sorted so that one pass finds the gaps between them.
     invariant are_sorted(earlier)
+
+    // Sorting them doesn't change which seeds they name.
     invariant every seed: Int { names(earlier, seed) == names(@items[..at], seed) }
 
     proof name_alike(earlier, @items[..at], item.first, item.last + 1)

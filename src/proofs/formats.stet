@@ -120,17 +120,13 @@ pub proof fn closing_line_decides(lines: [Str], at: Int) {
   claim may_end_at_note(lines)
     == (lines[at].trim().starts_with("!") and not has_only_comments_below(lines, at))
 
-  prove every later in at + 1..lines.size { rle_parts(lines[..later]).is_closed } by {
-    more_lines_mend_nothing(lines[..later], at + 1, 0)
-  }
+  prove every later in at + 1..lines.size { rle_parts(lines[..later]).is_closed }
 
   prove every earlier in 0..at { not rle_parts(lines[..earlier + 1]).is_closed } by {
     more_lines_mend_nothing(lines[..at], earlier + 1, 0)
   }
 
-  prove every earlier in 0..at { not lines[earlier].trim().starts_with("!") } by {
-    prove not rle_parts(lines[..earlier + 1]).is_closed
-  }
+  prove every earlier in 0..at { not lines[earlier].trim().starts_with("!") }
 }
 
 proof fn some_line_closes(lines: [Str], done: Int) {
