@@ -1,8 +1,5 @@
 # Notes
 
-## Open questions
-- Below a closing `!` that starts its line, does a lone CR, or another of the line breaks listed under "Patterns", begin a later line? The ticket doesn't say, and lines otherwise end only with LF or CR LF. I take it that it does, since `! a glider`, a CR and `bo$2bo$3o!` would otherwise lose the glider, against rules 7 and 12. So that file is refused, and one with only `#` comments after such a break still runs.
-
 ## Rules that must always hold
 1. Shifting a row by one column carries the edge cell around to the other side. No live cell is lost or created.
 2. Each generation follows from the one before by my rule, in every cell, with all four edges wrapped.
@@ -10,12 +7,10 @@
 4. If I'm told that no repeat was found, all the generations up to my limit really are different.
 5. The generation and the populations that are printed are the ones that I'd get by taking every step.
 6. However I spell a rule, it prints back in one form, and two rules with the same birth and survival sets are the same rule.
-7. My pattern is run as I wrote it, or else refused. It's never cropped or folded to fit.
-8. Every row of a survey says what `find` would say of that rule and pattern with that height and limit. For a seed, the pattern is what `soup` prints.
+7. My pattern is run as I wrote it, or else refused. It's never cropped or folded to fit, and a line that starts with `!` never makes the program drop the cells on the lines below it.
+8. Every row of a survey says what `find` would say of that rule and pattern with that height and limit. For a seed, the pattern is what `soup` prints, whatever other seeds are in the list.
 9. Each rule that I asked for is run on each pattern exactly once, and no other rule is. A tally counts each run in exactly one row.
 10. A seed, size and density always give the same soup.
-11. A seed's row is the same in a list as when I survey that seed alone.
-12. A line that starts with `!` never makes the program drop the cells on the lines below it. They're run, or the file is refused.
 
 ## Other rules
 ### Running
@@ -33,6 +28,7 @@
 - A picture isn't checked against the population in its first line, even if `show` printed it. It has no mark at its end, so one that's cut short is run as a smaller pattern, with no warning.
 - RLE needs its closing `!`, but no header. It has only two states, `b` and `o`. The rest of the `!` line is a comment.
 - If the closing `!` is the first thing on its line, spaces aside, every later line has to be blank or a `#` comment, or the file is refused. Spaces are ASCII ones, as elsewhere in RLE. Below any other closing `!`, everything is a comment.
+- On or below a closing `!` that starts its line, a lone CR or another of the line breaks above begins a later line. So `! a glider`, a CR and `bo$2bo$3o!` is refused, while a `#` comment may follow such a break.
 - Cells that are joined to the end of a comment are part of the comment, with no warning.
 - In RLE, a line that starts with `#` is a comment, and spaces may come between runs. A run's count is from 1 to 2^56, and a line break may split it. More than 2^56 row ends in all are refused, even if no cells follow them.
 - An RLE header has its line to itself, and has `x`, `y`, an optional `rule` and nothing else.
