@@ -1,5 +1,5 @@
 // These tests run the real main on a simulated machine.
-import server/scenarios { CommandResult, run_command }
+import server/scenarios { CommandResult, run_command, write_file }
 import ./model
 
 const glider: Str = ".O.\n..O\nOOO\n"
@@ -20,7 +20,7 @@ fn refusal(message: Str) -> CommandResult {
 
 test "rule prints the canonical form" with scenarios {
   with_tool(() => {
-    expect run_command("rule s32b63") == CommandResult { stdout: "B36/S23\n" }
+    expect run_command("rule {each("s32b63", "s332b63")}") == CommandResult { stdout: "B36/S23\n" }
     expect run_command("rule B9/S")
       == refusal("a rule looks like B3/S23, with neighbor counts from 0 to 8")
   })
@@ -69,6 +69,7 @@ test "a pattern isn't run without the cells below a line that starts with !" wit
   (pattern, line_number) = each(
     ("# period 9\n!soup 35, 6x5, density 40\n.OOO..\n....O.\n...OOO\nO.O..O\n...OOO\n", 2),
     ("x = 3, y = 3\n! a glider\nbo$2bo$3o!\n", 2),
+    ("x = 3, y = 3\n! a glider\rbo$2bo$3o!\n", 2),
     ("#N Glider\nx = 3, y = 3\nbo$2bo$\n  !\n\n3o!\n", 4),
   )
   with_tool(() => {
@@ -111,6 +112,38 @@ test "find says when it reaches the limit" with scenarios {
     }
 
     expect run_command("find B3/S23 glider -H 8 --max-steps 512").stdout.contains("period: 512\n")
+  })
+}
+
+test "find reports a cycle just when its preperiod and period fit the limit" with scenarios {
+  with_tool(() => {
+    write_file("row.cells", "!Name: ten in a row\r\n**********\r\n")
+    expect run_command("find s23/b3 row.cells -H 16 -n 17") == printed([
+      "rule: B3/S23",
+      "grid: 128x16",
+      "preperiod: 2",
+      "period: 15",
+      "population: 18 40 18 18 20 28 20 20 22 18 22 20 16 12 22",
+    ])
+
+    // This is the same row. The rule in its header isn't the one that runs.
+    expect run_command("find B3/S23 - -H 16 -n 16", input: "x = 10, y = 1, rule = B2/S\n1\n0o!\n")
+      == CommandResult {
+        exit_code: 1,
+        stdout: "rule: B3/S23\ngrid: 128x16\nno repeat found by generation 16\n",
+      }
+  })
+}
+
+test "on a grid of two rows, the other row counts as both above and below" with scenarios {
+  with_tool(() => {
+    expect run_command("find B3/S23 - -H 2 -n 300", input: "OOO\nO\n") == printed([
+      "rule: B3/S23",
+      "grid: 128x2",
+      "preperiod: 0",
+      "period: 128",
+      "population:" + " 4 3".repeat(64),
+    ])
   })
 }
 
@@ -195,6 +228,23 @@ test "show reaches a far generation by skipping laps" with scenarios {
 
     expect run_command("show B3/S23 - -H 5 -g 9223372036854775807", input: "OOO")
       == shown("B3/S23, generation 9223372036854775807, population 3", ["", ".O", ".O", ".O", ""])
+  })
+}
+
+test "show draws a glider that's crossing the corner where all four edges meet" with scenarios {
+  with_tool(() => {
+    expect run_command(
+      "show B3/S23 - -H 5 -g 1000000000000002555",
+      input: "#N Glider\nx = 128, y = 4\nbo$2bo$3o!\n",
+    )
+      == printed([
+        "!B3/S23, generation 1000000000000002555, population 5",
+        "OO" + ".".repeat(126),
+        "O" + ".".repeat(126) + "O",
+        ".".repeat(128),
+        ".".repeat(128),
+        ".".repeat(127) + "O",
+      ])
   })
 }
 
@@ -388,6 +438,18 @@ test "survey runs a list's seeds in the order in which they're written" with sce
   })
 }
 
+test "a seed that's named twice is run only where it first comes" with scenarios {
+  with_tool(() => {
+    expect run_command("survey B3/S23 --seeds 5,3..6,3 --size 5x5 -H 8 -n 100") == tabbed([
+      "rule seed preperiod period min max",
+      "B3/S23 5 17 2 6 6",
+      "B3/S23 3 61 1 4 4",
+      "B3/S23 4 77 2 3 3",
+      "B3/S23 6 21 1 5 5",
+    ])
+  })
+}
+
 test "a list can go on after the last seed" with scenarios {
   with_tool(() => {
     expect run_command(
@@ -541,6 +603,14 @@ test "a pattern's tally has no seed" with scenarios {
         "B3/S23 2 1 9 -",
         "B36/S23 none 1 - -",
       ])
+
+    expect run_command("survey B3/S..B3/S23 - -H 16 -n 10 --tally", input: "OOO\n.O.\n") == tabbed([
+      "rule outcome runs preperiod seed",
+      "B3/S empty 1 3 -",
+      "B3/S2 empty 1 4 -",
+      "B3/S23 none 1 - -",
+      "B3/S3 empty 1 3 -",
+    ])
   })
 }
 
