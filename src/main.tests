@@ -1,6 +1,7 @@
 // These tests run the real main on a simulated machine.
 import server/scenarios { CommandResult, run_command, write_file }
 import ./model
+import ./soups { Density, Seed }
 
 const glider: Str = ".O.\n..O\nOOO\n"
 

@@ -1,4 +1,5 @@
-// Exactly what `find`, `show` and `survey` have to print. The claims in main.stet say that they do.
+// Exactly what `find`, `show` and `survey` have to print. Claims in printing.stet and main.stet
+// say that they do.
 import ./rows { Row }
 import ./rules { Rule }
 import ./seed_lists
