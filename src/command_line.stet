@@ -61,3 +61,26 @@ pub SurveyOptions is cli.Cli {
   size as "--size WxH",
   density as "--density D"
 }
+
+// Where a survey's starting grids come from.
+pub type Source = pattern(cli.FileOrDash) | seeds(Text)
+
+// Refuses a mix of PATTERN and options that doesn't name just one source.
+pub fn SurveyOptions.source(self, pattern: cli.FileOrDash?) -> Source {
+  match (pattern, @seeds) {
+    (some(file), none) => {
+      if @size is not none or @density is not none {
+        fail cli.invalid("torus", "--size and --density are only allowed with --seeds")
+      }
+
+      :pattern(file)
+    }
+    (none, some(list)) => :seeds(list)
+    else => fail cli.invalid("torus", "a survey needs either a PATTERN or --seeds, and not both")
+  }
+}
+
+// A survey's own fields have no defaults, so that `source` can tell whether they were given.
+pub fn SurveyOptions.soup_options(self) -> SoupOptions {
+  SoupOptions { size: @size else soups.default_size, density: @density else soups.default_density }
+}

@@ -51,22 +51,13 @@ pub fn load_starts(pattern: cli.FileOrDash?, options: SurveyOptions) -> Starts {
       and batch.height == options.height
   }
 
-  match (pattern, options.seeds) {
-    (some(source), none) => {
-      if options.size is not none or options.density is not none {
-        fail cli.invalid("torus", "--size and --density are only allowed with --seeds")
-      }
-
-      :pattern(patterns.parse(read_text(source), options.height))
-    }
-    (none, some(list)) => {
+  match options.source(pattern) {
+    :pattern(file) => :pattern(patterns.parse(read_text(file), options.height))
+    :seeds(list) => {
       seeds = seed_lists.parse(list).without_repeats()
-      size = options.size else soups.default_size
-      density = options.density else soups.default_density
-      if size.height > options.height { fail patterns.BadPattern { problem: :too_tall } }
-      :soups(Batch { seeds, size, density, height: options.height })
+      soup = options.soup_options()
+      :soups(Batch.new(seeds, soup.size, soup.density, options.height))
     }
-    else => fail cli.invalid("torus", "a survey needs either a PATTERN or --seeds, and not both")
   }
 }
 

@@ -117,6 +117,7 @@ fn main() -> u8 {
       rules.BadRule(reason) => io.report(2, "torus: {reason}")
       rule_lists.EmptyRange(reason) => io.report(2, "torus: {reason}")
       seed_lists.BadList(reason) => cli.report(cli.invalid("torus", "--seeds {reason}"))
+      surveys.SoupTooTall(reason) => io.report(2, "torus: {reason}")
       patterns.BadPattern(reason) => io.report(2, "torus: {reason}")
     }
   }

@@ -60,6 +60,22 @@ pub type Starts = pattern(Grid) | soups(Batch)
 pub data Batch { seeds: List<Seeds>, size: Dimensions, density: Density, height: Height }
   where size.height <= height
 
+pub type SoupTooTall {}
+
+SoupTooTall is Shown {
+  fn text(self) -> LogLine { "the pattern is taller than the grid; raise --height" }
+}
+
+pub fn Batch.new(
+  take seeds: List<Seeds>,
+  size: Dimensions,
+  density: Density,
+  height: Height,
+) -> Batch {
+  if size.height > height { fail SoupTooTall {} }
+  Batch { seeds, size, density, height }
+}
+
 pub data Survey { starts: Starts, limit: Steps }
 
 // Each rule has a run for each of these. A pattern's one run has the seed 0, which is never shown.
