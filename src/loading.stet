@@ -45,7 +45,7 @@ pub fn load_starts(pattern: cli.FileOrDash?, options: SurveyOptions) -> Starts {
     result is :soups(batch)
       and options.seeds is some(list)
       and seed_lists.is_list(list.split(',').list())
-      and seed_lists.seeds_in(batch.seeds) == seed_lists.running_order(seed_lists.parse(list).items)
+      and seed_lists.gives(list.split(',').list(), batch.seeds)
       and batch.size == (options.size else Dimensions { width: 16, height: 16 })
       and batch.density == (options.density else 50)
       and batch.height == options.height
@@ -54,9 +54,8 @@ pub fn load_starts(pattern: cli.FileOrDash?, options: SurveyOptions) -> Starts {
   match options.source(pattern) {
     :pattern(file) => :pattern(patterns.parse(read_text(file), options.height))
     :seeds(list) => {
-      seeds = seed_lists.parse(list).without_repeats()
       soup = options.soup_options()
-      :soups(Batch.new(seeds, soup.size, soup.density, options.height))
+      :soups(Batch.new(seed_lists.parse(list), soup.size, soup.density, options.height))
     }
   }
 }

@@ -4,8 +4,8 @@ import ./cycles
 import ./reports
 import ./rows
 import ./rules { Rule }
-import ./seed_lists
-import ./soups { Seeds, Soup }
+import ./seed_lists { SeedRange }
+import ./soups { Soup }
 import ./surveys { Survey }
 import ./tallies
 import ./worlds { Steps, World }
@@ -123,7 +123,7 @@ fn print_runs_of_rule(survey: Survey, rule: Rule) {
   }
 }
 
-fn print_runs_of_range(survey: Survey, rule: Rule, seeds: Seeds) {
+fn print_runs_of_range(survey: Survey, rule: Rule, seeds: SeedRange) {
   claim if succeeds { io.printed() == reports.run_rows(survey, rule, seeds.all()) }
 
   for seed in seeds.first..=seeds.last {

@@ -1,8 +1,27 @@
-import ./soups { Seed }
+fn spelled(range: SeedRange) -> Text { "{range.first}..{range.last}" }
 
-fn to_run(text: Str) -> Text {
-  parse(text).without_repeats().map(range => "{range}").join(" ")
+test "an item is a range or just one seed" (range: SeedRange) {
+  expect parse_range(spelled(range)) == range
+  expect parse_range("{range.last}") == SeedRange { first: range.last, last: range.last }
 }
+
+test "any other item is refused" {
+  text = each(
+    "",
+    "..",
+    "1..",
+    "..1",
+    "2..1",
+    "-1..1",
+    "1...2",
+    "1..2..3",
+    "1,2",
+    "0..9223372036854775808",
+  )
+  expect parse_range(text) is none
+}
+
+fn to_run(text: Str) -> Text { parse(text).map(range => spelled(range)).join(" ") }
 
 test to_run {
   "35,3,10..12"     => "35..35 3..3 10..12"
@@ -23,8 +42,9 @@ test "ranges can overlap at the first seed and at the last" {
   expect to_run("0..{last},0..{last}") == "0..{last}"
 }
 
-test "a list reads back from its text" (list: SeedList) {
-  expect parse(list.items.map(item => "{item}").join(",")) == list
+test "a list reads back from its text" (first: SeedRange, others: List<SeedRange>) {
+  items = [first] + others
+  expect parse_items(items.map(item => spelled(item)).join(",")) == items
 }
 
 test "a list with a blank item, a space or a bad item is refused" {
@@ -82,7 +102,7 @@ data Drawn { one_end: Offset, other_end: Offset }
 
 test "a list has each seed once, where it first comes" (first: Drawn, others: List<Drawn>) {
   base = each(0, Int.max_value() - 20)
-  items = ([first] + others).map(drawn => Seeds {
+  items = ([first] + others).map(drawn => SeedRange {
     first: base + min(drawn.one_end, drawn.other_end),
     last: base + max(drawn.one_end, drawn.other_end),
   })
@@ -92,7 +112,7 @@ test "a list has each seed once, where it first comes" (first: Drawn, others: Li
     for seed in item.first..=item.last { expected.push_unique(seed) }
   }
 
-  for range in SeedList { items }.without_repeats() {
+  for range in without_duplicates(items) {
     for seed in range.first..=range.last { actual.push(seed) }
   }
 

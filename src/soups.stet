@@ -28,24 +28,6 @@ pub Dimensions is FromText {
   }
 }
 
-// The seeds from `first` to `last`, both included.
-pub data Seeds { first: Seed, last: Seed } where first <= last
-
-pub spec fn Seeds.all(self) -> [Int] { range_list(@first, @last + 1) }
-
-pub Seeds is Shown {
-  fn text(self) -> Text { "{@first}..{@last}" }
-}
-
-pub Seeds is FromText {
-  fn read(text: Str) -> Seeds? {
-    (before, after) = text.cut_text("..")
-    first = try before.parse_digits(10)
-    last = try (after else before).parse_digits(10)
-    if first <= last { Seeds { first, last } } else { none }
-  }
-}
-
 pub data Soup { seed: Seed, size: Dimensions, density: Density }
 
 // SplitMix64's state after n outputs.

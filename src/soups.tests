@@ -32,24 +32,3 @@ test "any other size is refused" {
   text = each("", "5", "5x", "x5", "0x5", "129x5", "5x0", "5x-1", "5X5", "5x5x5", "5 x 5")
   expect Dimensions.read(text) is none
 }
-
-test "seeds are a range or just one" (seeds: Seeds) {
-  expect Seeds.read("{seeds}") == seeds
-  expect Seeds.read("{seeds.last}") == Seeds { first: seeds.last, last: seeds.last }
-}
-
-test "any other seeds are refused" {
-  text = each(
-    "",
-    "..",
-    "1..",
-    "..1",
-    "2..1",
-    "-1..1",
-    "1...2",
-    "1..2..3",
-    "1,2",
-    "0..9223372036854775808",
-  )
-  expect Seeds.read(text) is none
-}

@@ -5,7 +5,8 @@ import ./patterns { Height }
 import ./reports
 import ./rows { Row }
 import ./rules { Rule }
-import ./soups { Density, Dimensions, Seed, Seeds, Soup }
+import ./seed_lists { SeedRange }
+import ./soups { Density, Dimensions, Seed, Soup }
 import ./worlds { Steps, World }
 
 // What `find` would report of a cycle, with just the least and greatest of its populations.
@@ -57,7 +58,7 @@ pub type Grid = List<Row> where it.size > 0
 pub type Starts = pattern(Grid) | soups(Batch)
 
 // Soups that differ only in their seeds, and the height of the grid that they're put in.
-pub data Batch { seeds: List<Seeds>, size: Dimensions, density: Density, height: Height }
+pub data Batch { seeds: List<SeedRange>, size: Dimensions, density: Density, height: Height }
   where size.height <= height
 
 pub type SoupTooTall {}
@@ -67,7 +68,7 @@ SoupTooTall is Shown {
 }
 
 pub fn Batch.new(
-  take seeds: List<Seeds>,
+  take seeds: List<SeedRange>,
   size: Dimensions,
   density: Density,
   height: Height,
@@ -79,9 +80,9 @@ pub fn Batch.new(
 pub data Survey { starts: Starts, limit: Steps }
 
 // Each rule has a run for each of these. A pattern's one run has the seed 0, which is never shown.
-pub fn Survey.seeds(self) -> List<Seeds> {
+pub fn Survey.seeds(self) -> List<SeedRange> {
   match @starts {
-    :pattern(_) => [Seeds { first: 0, last: 0 }]
+    :pattern(_) => [SeedRange { first: 0, last: 0 }]
     :soups(batch) => batch.seeds
   }
 }
