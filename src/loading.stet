@@ -45,7 +45,7 @@ pub fn load_starts(pattern: cli.FileOrDash?, options: SurveyOptions) -> Starts {
     result is :soups(batch)
       and options.seeds is some(list)
       and seed_lists.is_list(list.split(',').list())
-      and seed_lists.gives(list.split(',').list(), batch.seeds)
+      and seed_lists.gives(list.split(',').list(), batch.ranges)
       and batch.size == (options.size else Dimensions { width: 16, height: 16 })
       and batch.density == (options.density else 50)
       and batch.height == options.height

@@ -64,7 +64,7 @@ fn run(command: Command) -> u8 {
           == if options.tally {
             reports.tally_table(survey, chosen)
           } else {
-            reports.runs_table(survey, chosen)
+            reports.run_table(survey, chosen)
           }
     }
   }

@@ -4,9 +4,9 @@ import ./cycles
 import ./reports
 import ./rows
 import ./rules { Rule }
-import ./seed_lists { SeedRange }
+import ./seed_lists { SeedRange, seeds_in }
 import ./soups { Soup }
-import ./surveys { Survey }
+import ./surveys { Batch, Survey, soup_runs }
 import ./tallies
 import ./worlds { Steps, World }
 
@@ -100,36 +100,42 @@ fn print_soup_cells(soup: Soup) {
 
 // Each row is a write of its own, so that it's seen as soon as its run ends.
 pub fn print_run_table(survey: Survey, chosen: [Rule]) {
-  claim if succeeds { io.printed() == reports.runs_table(survey, chosen) }
+  claim if succeeds { io.printed() == reports.run_table(survey, chosen) }
 
   print(surveys.heading)
   for at, rule in chosen {
-    invariant io.printed() == reports.runs_table(survey, chosen[..at])
+    invariant io.printed() == reports.run_table(survey, chosen[..at])
 
     print_runs_of_rule(survey, rule)
   }
 }
 
 fn print_runs_of_rule(survey: Survey, rule: Rule) {
-  claim if succeeds {
-    io.printed() == reports.run_rows(survey, rule, reports.seeds(survey))
-  }
+  claim if succeeds { io.printed() == reports.run_rows(rule, survey.runs(rule)) }
 
-  ranges = survey.seeds()
-  for at, seeds in ranges {
-    invariant io.printed() == reports.run_rows(survey, rule, seed_lists.seeds_in(ranges[..at]))
+  match survey.starts {
+    :pattern(grid) => print(surveys.row(rule, surveys.run_pattern(rule, grid, survey.limit)))
+    :soups(batch) => for at, range in batch.ranges {
+      invariant io.printed() == reports.run_rows(
+        rule,
+        soup_runs(rule, batch, seeds_in(batch.ranges[..at]), survey.limit),
+      )
 
-    print_runs_of_range(survey, rule, seeds)
+      print_runs_of_range(rule, batch, range, survey.limit)
+    }
   }
 }
 
-fn print_runs_of_range(survey: Survey, rule: Rule, seeds: SeedRange) {
-  claim if succeeds { io.printed() == reports.run_rows(survey, rule, seeds.all()) }
+fn print_runs_of_range(rule: Rule, batch: Batch, range: SeedRange, limit: Steps) {
+  claim if succeeds {
+    io.printed() == reports.run_rows(rule, soup_runs(rule, batch, range.all(), limit))
+  }
 
-  for seed in seeds.first..=seeds.last {
-    invariant io.printed() == reports.run_rows(survey, rule, range_list(seeds.first, seed))
+  for seed in range.first..=range.last {
+    invariant io.printed()
+      == reports.run_rows(rule, soup_runs(rule, batch, range_list(range.first, seed), limit))
 
-    print(survey.row(rule, seed))
+    print(surveys.row(rule, surveys.run_soup(rule, batch, seed, limit)))
   }
 }
 
@@ -137,13 +143,11 @@ pub fn print_tally_table(survey: Survey, chosen: [Rule]) {
   claim if succeeds { io.printed() == reports.tally_table(survey, chosen) }
 
   print(tallies.heading)
-  for rule in chosen {
-    print_tally_of_rule(survey, rule, tallies.tally(survey, rule))
-  }
+  for rule in chosen { print_tally_of_rule(rule, tallies.tally(survey, rule)) }
 }
 
-fn print_tally_of_rule(survey: Survey, rule: Rule, groups: [tallies.Group]) {
-  claim if succeeds { io.printed() == reports.tally_rows(survey, rule, groups) }
+fn print_tally_of_rule(rule: Rule, groups: [tallies.Group]) {
+  claim if succeeds { io.printed() == reports.tally_rows(rule, groups) }
 
-  write(add => for group in groups { add(tallies.row(survey, rule, group)) })
+  write(add => for group in groups { add(tallies.row(rule, group)) })
 }

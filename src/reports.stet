@@ -2,9 +2,8 @@
 // say that they do.
 import ./rows { Row }
 import ./rules { Rule }
-import ./seed_lists
 import ./soups { Seed }
-import ./surveys { Survey }
+import ./surveys { Run, Survey }
 import ./tallies { Group }
 import ./worlds { World }
 
@@ -49,49 +48,39 @@ pub proof fn populations_from(start: World, entry: World, first: Int, count: Int
   }
 }
 
-// The seed of each of a rule's runs, in order.
-pub spec fn seeds(survey: Survey) -> [Int] {
-  match survey.starts {
-    :pattern(_) => [0]
-    :soups(batch) => seed_lists.seeds_in(batch.seeds)
-  }
-}
-
-pub spec fn runs_table(survey: Survey, chosen: [Rule]) -> [u8] {
+pub spec fn run_table(survey: Survey, chosen: [Rule]) -> [u8] {
   "rule\tseed\tpreperiod\tperiod\tmin\tmax\n".bytes
-    + chosen.flat_map(rule => run_rows(survey, rule, seeds(survey)))
+    + chosen.flat_map(rule => run_rows(rule, survey.runs(rule)))
 }
 
-pub spec fn run_rows(survey: Survey, rule: Rule, done: [Int]) -> [u8] {
-  done.flat_map(seed => run_row(survey, rule, seed))
-}
+pub spec fn run_rows(rule: Rule, runs: [Run]) -> [u8] { runs.flat_map(run => run_row(rule, run)) }
 
-pub spec fn run_row(survey: Survey, rule: Rule, seed: Int) -> [u8] {
-  "{rule.canonical()}\t".bytes + seed_field(survey, seed) + match survey.finding(rule, seed) {
+pub spec fn run_row(rule: Rule, run: Run) -> [u8] {
+  "{rule.canonical()}\t".bytes + seed_field(run.seed) + match run.finding {
     some(found) => "\t{found.preperiod}\t{found.period}\t{found.least}\t{found.greatest}\n".bytes
     none => "\t-\t-\t-\t-\n".bytes
   }
 }
 
-pub spec fn seed_field(survey: Survey, seed: Int) -> [u8] {
-  if survey.starts is :pattern(_) { "-".bytes } else { "{seed}".bytes }
+pub spec fn seed_field(seed: Seed?) -> [u8] {
+  if seed is some(number) { "{number}".bytes } else { "-".bytes }
 }
 
 pub spec fn tally_table(survey: Survey, chosen: [Rule]) -> [u8] {
   "rule\toutcome\truns\tpreperiod\tseed\n".bytes
-    + chosen.flat_map(rule => tally_rows(survey, rule, tallies.tally(survey, rule)))
+    + chosen.flat_map(rule => tally_rows(rule, tallies.tally(survey, rule)))
 }
 
-pub spec fn tally_rows(survey: Survey, rule: Rule, groups: [Group]) -> [u8] {
-  groups.flat_map(group => tally_row(survey, rule, group))
+pub spec fn tally_rows(rule: Rule, groups: [Group]) -> [u8] {
+  groups.flat_map(group => tally_row(rule, group))
 }
 
-pub spec fn tally_row(survey: Survey, rule: Rule, group: Group) -> [u8] {
+pub spec fn tally_row(rule: Rule, group: Group) -> [u8] {
   fields = match group.outcome {
     :empty => "\tempty\t{group.runs}\t{group.preperiod}\t".bytes
     :period(period) => "\t{period}\t{group.runs}\t{group.preperiod}\t".bytes
     :no_repeat => "\tnone\t{group.runs}\t-\t".bytes
   }
 
-  rule.canonical().bytes + fields + seed_field(survey, group.seed) + ['\n']
+  rule.canonical().bytes + fields + seed_field(group.seed) + ['\n']
 }

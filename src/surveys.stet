@@ -58,7 +58,7 @@ pub type Grid = List<Row> where it.size > 0
 pub type Starts = pattern(Grid) | soups(Batch)
 
 // Soups that differ only in their seeds, and the height of the grid that they're put in.
-pub data Batch { seeds: List<SeedRange>, size: Dimensions, density: Density, height: Height }
+pub data Batch { ranges: List<SeedRange>, size: Dimensions, density: Density, height: Height }
   where size.height <= height
 
 pub type SoupTooTall {}
@@ -68,69 +68,72 @@ SoupTooTall is Shown {
 }
 
 pub fn Batch.new(
-  take seeds: List<SeedRange>,
+  take ranges: List<SeedRange>,
   size: Dimensions,
   density: Density,
   height: Height,
 ) -> Batch {
   if size.height > height { fail SoupTooTall {} }
-  Batch { seeds, size, density, height }
+  Batch { ranges, size, density, height }
+}
+
+// A soup is made again for each rule, so that memory doesn't grow with the number of seeds.
+fn Batch.grid(self, seed: Seed) -> Grid {
+  spec soup = Soup { seed, size: @size, density: @density }
+  claim result.size == @height
+  claim formats.meaning(soup.text()) is some(drawn) and drawn.is_centered_in(result)
+
+  Soup { seed, size: @size, density: @density }.grid(@height)
+}
+
+// Only a soup's run has a seed, and only a run that repeated within its limit has a finding.
+pub data Run { seed: Seed?, finding: Finding? }
+
+pub fn run_pattern(rule: Rule, grid: Grid, limit: Steps) -> Run {
+  claim result.seed is none and result.finding == examine(World.new(rule, grid), limit)
+
+  Run { seed: none, finding: examine(World.new(rule, grid), limit) }
+}
+
+pub fn run_soup(rule: Rule, batch: Batch, seed: Seed, limit: Steps) -> Run {
+  claim result.seed == seed and result.finding == examine(World.new(rule, batch.grid(seed)), limit)
+
+  Run { seed, finding: examine(World.new(rule, batch.grid(seed)), limit) }
+}
+
+// The run of each seed in turn. A proof's numbers have no limit, but a list only has those that are
+// seeds.
+pub spec fn soup_runs(rule: Rule, batch: Batch, seeds: [Int], limit: Steps) -> [Run] {
+  seeds.map(seed => if 0 <= seed <= Int.max_value() {
+    run_soup(rule, batch, seed, limit)
+  } else {
+    Run { seed: none, finding: none }
+  })
 }
 
 pub data Survey { starts: Starts, limit: Steps }
 
-// Each rule has a run for each of these. A pattern's one run has the seed 0, which is never shown.
-pub fn Survey.seeds(self) -> List<SeedRange> {
+// All of a rule's runs, in order.
+pub spec fn Survey.runs(self, rule: Rule) -> [Run] {
   match @starts {
-    :pattern(_) => [SeedRange { first: 0, last: 0 }]
-    :soups(batch) => batch.seeds
+    :pattern(grid) => [run_pattern(rule, grid, @limit)]
+    :soups(batch) => soup_runs(rule, batch, seed_lists.seeds_in(batch.ranges), @limit)
   }
-}
-
-pub fn Survey.seed_field(self, seed: Seed) -> Text {
-  match @starts {
-    :pattern(_) => "-"
-    :soups(_) => "{seed}"
-  }
-}
-
-// A soup is made again for each rule, so that memory doesn't grow with the number of seeds.
-fn Survey.grid(self, seed: Seed) -> Grid {
-  claim if @starts is :pattern(grid) { result == grid }
-  claim if @starts is :soups(batch) {
-    soup = Soup { seed, size: batch.size, density: batch.density }
-    result.size == batch.height
-      and formats.meaning(soup.text()) is some(drawn)
-      and drawn.is_centered_in(result)
-  }
-
-  match @starts {
-    :pattern(grid) => grid
-    :soups(batch) => Soup { seed, size: batch.size, density: batch.density }.grid(batch.height)
-  }
-}
-
-pub fn Survey.run(self, rule: Rule, seed: Seed) -> Finding? {
-  claim result == examine(World.new(rule, @grid(seed)), @limit)
-
-  examine(World.new(rule, @grid(seed)), @limit)
-}
-
-// `run`, for a proof's numbers, which have no limit.
-pub spec fn Survey.finding(self, rule: Rule, seed: Int) -> Finding? {
-  if 0 <= seed <= Int.max_value() { @run(rule, seed) } else { none }
 }
 
 pub const heading: Str = "rule\tseed\tpreperiod\tperiod\tmin\tmax\n"
 
-// Makes a run, and returns its row of the table.
-pub fn Survey.row(self, rule: Rule, seed: Seed) -> Text {
-  claim result.bytes == reports.run_row(self, rule, seed)
+pub fn row(rule: Rule, run: Run) -> Text {
+  claim result.bytes == reports.run_row(rule, run)
 
-  fields = match @run(rule, seed) {
+  fields = match run.finding {
     some(found) => "{found.preperiod}\t{found.period}\t{found.least}\t{found.greatest}"
     none => "-\t-\t-\t-"
   }
 
-  "{rule.canonical()}\t{@seed_field(seed)}\t{fields}\n"
+  "{rule.canonical()}\t{seed_field(run.seed)}\t{fields}\n"
+}
+
+pub fn seed_field(seed: Seed?) -> Text {
+  if seed is some(number) { "{number}" } else { "-" }
 }

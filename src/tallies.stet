@@ -4,7 +4,7 @@ import ./reports
 import ./rules { Rule }
 import ./seed_lists { seeds_in }
 import ./soups { Seed }
-import ./surveys { Finding, Survey }
+import ./surveys { Batch, Finding, Run, Survey, soup_runs }
 import ./worlds { Steps }
 
 pub type Outcome = empty | period(Period) | no_repeat
@@ -43,32 +43,32 @@ fn Outcome.rank(self) -> (Int, Int) {
 
 // The runs that had one outcome. `preperiod` is their longest, and `seed` the lowest that has it.
 // Runs with no repeat all count as having a preperiod of 0, so theirs is the lowest seed.
-pub data Group { outcome: Outcome, runs: Int, preperiod: Steps, seed: Seed }
+// A pattern's group has no seed.
+pub data Group { outcome: Outcome, runs: Int, preperiod: Steps, seed: Seed? }
 
-pub spec data Run { seed: Int, finding: Finding? }
+pub spec fn preperiod_of(run: Run) -> Int { run.finding?.preperiod else 0 }
 
-pub spec fn Run.preperiod(self) -> Int { @finding?.preperiod else 0 }
-
-pub spec fn runs_of(survey: Survey, rule: Rule, seeds: [Int]) -> [Run] {
-  seeds.map(seed => Run { seed, finding: survey.finding(rule, seed) })
+pub spec fn has_lower_seed(run: Run, group: Group) -> Bool {
+  run.seed is some(seed) and group.seed is some(lowest) and seed < lowest
 }
 
 // Whether the group is right for those of the runs that had its outcome.
 pub spec fn Group.sums_up(self, runs: [Run]) -> Bool {
   @runs == runs.count(run => @outcome.describes(run.finding))
     and (any run in runs {
-      @outcome.describes(run.finding) and run.preperiod() == @preperiod and run.seed == @seed
+      @outcome.describes(run.finding) and preperiod_of(run) == @preperiod and run.seed == @seed
     })
     and every run in runs {
       if @outcome.describes(run.finding) {
-        run.preperiod() < @preperiod or run.preperiod() == @preperiod and run.seed >= @seed
+        preperiod_of(run) < @preperiod
+          or preperiod_of(run) == @preperiod and not has_lower_seed(run, self)
       }
     }
 }
 
 // Makes all of a rule's runs, and returns a group for each outcome that they had, in order.
 pub fn tally(survey: Survey, rule: Rule) -> List<Group> {
-  spec runs = runs_of(survey, rule, reports.seeds(survey))
+  spec runs = survey.runs(rule)
   claim every group in result { group.sums_up(runs) }
   claim every run in runs {
     any group in result { group.outcome.describes(run.finding) }
@@ -77,25 +77,13 @@ pub fn tally(survey: Survey, rule: Rule) -> List<Group> {
   claim are_in_order(result)
 
   // No run is lost or counted twice.
-  claim result.sum(group => group.runs) == reports.seeds(survey).size
+  claim result.sum(group => group.runs) == runs.size
 
   var groups = Groups()
-  spec var done = List<Run>()
-  ranges = survey.seeds()
-  for at, seeds in ranges {
-    // `done` has the run of each earlier seed, once.
-    invariant done == runs_of(survey, rule, seeds_in(ranges[..at]))
-
-    spec before = done
-    for seed in seeds.first..=seeds.last {
-      invariant done == before + runs_of(survey, rule, range_list(seeds.first, seed))
-
-      finding = survey.run(rule, seed)
-      prove runs_of(survey, rule, range_list(seeds.first, seed + 1))
-        == runs_of(survey, rule, range_list(seeds.first, seed)) + [Run { seed, finding }]
-      count_run(edit groups, seed, finding, proof_only(done))
-      spec done = done + [Run { seed, finding }]
-    }
+  match survey.starts {
+    :pattern(grid) =>
+      count_run(edit groups, surveys.run_pattern(rule, grid, survey.limit), proof_only([]))
+    :soups(batch) => count_soups(edit groups, rule, batch, survey.limit)
   }
 
   prove have_counted(groups, runs)
@@ -110,24 +98,47 @@ spec fn have_counted(groups: Groups, runs: [Run]) -> Bool {
     and groups.values().sum(group => group.runs) == runs.size
 }
 
+fn count_soups(edit groups: Groups, rule: Rule, batch: Batch, limit: Steps) {
+  proved require groups.is_empty()
+  claim have_counted(groups, soup_runs(rule, batch, seeds_in(batch.ranges), limit))
+
+  spec var done = List<Run>()
+  for at, range in batch.ranges {
+    // `done` has the run of each earlier seed, once.
+    invariant done == soup_runs(rule, batch, seeds_in(batch.ranges[..at]), limit)
+
+    spec before = done
+    for seed in range.first..=range.last {
+      invariant done == before + soup_runs(rule, batch, range_list(range.first, seed), limit)
+
+      run = surveys.run_soup(rule, batch, seed, limit)
+      prove soup_runs(rule, batch, range_list(range.first, seed + 1), limit)
+        == soup_runs(rule, batch, range_list(range.first, seed), limit) + [run]
+      count_run(edit groups, run, proof_only(done))
+      spec done = done + [run]
+    }
+  }
+}
+
 // Seeds may come in any order. `done` is the runs so far, which only the proofs need.
-fn count_run(edit groups: Groups, seed: Seed, finding: Finding?, done: ProofOnly<List<Run>>) {
+fn count_run(edit groups: Groups, run: Run, done: ProofOnly<List<Run>>) {
   proved require have_counted(groups, done)
-  spec all_runs = done + [Run { seed, finding }]
+  spec all_runs = done + [run]
   claim have_counted(groups, all_runs)
 
-  outcome = outcome_of(finding)
-  preperiod = finding?.preperiod else 0
+  outcome = outcome_of(run.finding)
+  preperiod = run.finding?.preperiod else 0
   prove every key, kept in groups {
     if key != outcome { kept.sums_up(all_runs) }
   }
 
-  prove if not groups.has(outcome) { done.count(run => outcome.describes(run.finding)) == 0 }
-  edit group = groups.get_or_insert(outcome, Group { outcome, runs: 0, preperiod, seed })
+  prove if not groups.has(outcome) { done.count(other => outcome.describes(other.finding)) == 0 }
+  edit group = groups.get_or_insert(outcome, Group { outcome, runs: 0, preperiod, seed: run.seed })
   group.runs += 1
-  if preperiod > group.preperiod or preperiod == group.preperiod and seed < group.seed {
+  is_lower = run.seed is some(seed) and group.seed is some(lowest) and seed < lowest
+  if preperiod > group.preperiod or preperiod == group.preperiod and is_lower {
     group.preperiod = preperiod
-    group.seed = seed
+    group.seed = run.seed
   }
 
   prove group.sums_up(all_runs)
@@ -146,8 +157,8 @@ fn in_order(groups: Groups) -> List<Group> {
 
 pub const heading: Str = "rule\toutcome\truns\tpreperiod\tseed\n"
 
-pub fn row(survey: Survey, rule: Rule, group: Group) -> Text {
-  claim result.bytes == reports.tally_row(survey, rule, group)
+pub fn row(rule: Rule, group: Group) -> Text {
+  claim result.bytes == reports.tally_row(rule, group)
 
   fields = match group.outcome {
     :empty => "empty\t{group.runs}\t{group.preperiod}"
@@ -155,5 +166,5 @@ pub fn row(survey: Survey, rule: Rule, group: Group) -> Text {
     :no_repeat => "none\t{group.runs}\t-"
   }
 
-  "{rule.canonical()}\t{fields}\t{survey.seed_field(group.seed)}\n"
+  "{rule.canonical()}\t{fields}\t{surveys.seed_field(group.seed)}\n"
 }
