@@ -1,5 +1,5 @@
 // What a pattern's text means, whatever the size of the grid. This is only for claims, and shares
-// no code with the reader in patterns.stet.
+// no code with the readers in patterns.stet and its parts.
 part proofs/formats
 
 import ./rows { Row }

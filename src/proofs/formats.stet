@@ -1,4 +1,4 @@
-// Facts about the formats, for the proofs in patterns.stet.
+// Facts about the formats, for the proofs in patterns/.
 part of formats
 
 pub proof fn picture_has_line(lines: [Str], index: Int) {

@@ -1,4 +1,4 @@
-// How the reader's state stands to the text that it has read, for the proofs in patterns.stet.
+// How the reader's state stands to the text that it has read, for the proofs in patterns/.
 part of patterns
 
 spec fn Canvas.is_alive(self, y: Int, x: Int) -> Bool {
