@@ -20,6 +20,12 @@ fn shown_lines(line: Str) -> List<Text> {
   text.split('\n').map(shown => "{shown}")
 }
 
+// Whether the ! that closes RLE on line `at` may be a note with more of the pattern below it, since
+// a picture's notes start with a !.
+fn may_be_note(lines: [Str], at: Size) -> Bool {
+  lines[at].trim().starts_with("!") and not has_only_comments_below(lines, at)
+}
+
 fn has_only_comments_below(lines: [Str], at: Size) -> Bool {
   require at < lines.size
   claim result == formats.has_only_comments_below(lines, at)

@@ -2,12 +2,35 @@
 part of patterns
 
 // Reads the run-length format, which has comments that start with a #, an optional header, and runs
-// such as 3o$2bo. Whatever follows the closing ! is a comment too.
+// such as 3o$2bo up to a closing !. What follows that isn't read, so the pattern is refused if the
+// ! may have been meant as a note.
 fn read_rle(lines: [Str], grid_height: Height) -> Canvas {
   claim if formats.rle(lines) is some(pattern) and pattern.fits(grid_height) {
     succeeds and result.grid_height == grid_height and result.holds(pattern)
   } else {
     fails
+  }
+
+  (canvas, closing) = read_to_closing_line(lines, grid_height)
+  proof formats.closing_line_decides(lines, closing)
+  if may_be_note(lines, closing) {
+    fail BadPattern { problem: :early_end, line_number: closing + 1 }
+  }
+
+  canvas
+}
+
+// Returns the cells, and the index of the line that has the closing !.
+fn read_to_closing_line(lines: [Str], grid_height: Height) -> (Canvas, Size) {
+  spec parts = formats.rle_parts(lines)
+  claim succeeds == (parts.is_closed and parts.is_readable(grid_height))
+  claim if succeeds {
+    (canvas, closing) = result
+    canvas.grid_height == grid_height
+      and canvas.holds(parts.pattern())
+      and closing < lines.size
+      and not formats.rle_parts(lines[..closing]).is_closed
+      and formats.rle_parts(lines[..closing + 1]).is_closed
   }
 
   var reader = RleReader { canvas: Canvas { grid_height } }
@@ -22,16 +45,7 @@ fn read_rle(lines: [Str], grid_height: Height) -> Canvas {
       fail BadPattern { problem, line_number: index + 1 }
     }
 
-    if reader.stage is :ended {
-      proof formats.closing_line_decides(lines, index)
-
-      // A picture's notes start with a !, so this may be a note and not the end.
-      if line.trim().starts_with("!") and not has_only_comments_below(lines, index) {
-        fail BadPattern { problem: :early_end, line_number: index + 1 }
-      }
-
-      return reader.canvas
-    }
+    if reader.stage is :ended { return (reader.canvas, index) }
   }
 
   fail BadPattern { problem: :no_end }
