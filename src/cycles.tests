@@ -42,7 +42,7 @@ type SmallHeight = Int where 1 <= it <= 3
 type SmallLimit = Int where 0 <= it <= 40
 type TileBits = Int where 1 <= it <= 3
 
-// The soup is made of narrow tiles, so that it often repeats within the limit.
+// The picture is made of narrow tiles, so that it often repeats within the limit.
 test "the search matches one that keeps every generation" (
   rule: Rule,
   seed: u32,
@@ -50,7 +50,7 @@ test "the search matches one that keeps every generation" (
   tile_bits: TileBits,
   limit: SmallLimit,
 ) {
-  picture = model.soup(seed, height, 1 << tile_bits)
+  picture = model.random_picture(seed, height, 1 << tile_bits)
   expected = model.find(rule.birth, rule.survival, picture, limit)
   expect pair(World.new(rule, model.grid_of(picture)), limit)
     == expected.map(cycle => (cycle.preperiod, cycle.lap.size))
@@ -63,7 +63,7 @@ test "skipping laps ends where taking every step does" (
   tile_bits: TileBits,
   steps: SmallLimit,
 ) {
-  var picture = model.soup(seed, height, 1 << tile_bits)
+  var picture = model.random_picture(seed, height, 1 << tile_bits)
   var world = World.new(rule, model.grid_of(picture))
   _ = fast_forward(edit world, steps)
   for _ in 0..steps { picture = model.next(rule.birth, rule.survival, picture) }

@@ -161,7 +161,7 @@ fn plain_report(rule: rules.Rule, start: model.Picture, limit: Int) -> Text {
 
 test "find's report matches the model's" (rule: rules.Rule, seed: u32, height: SmallHeight)
     with scenarios {
-  picture = model.soup(seed, height, 4)
+  picture = model.random_picture(seed, height, 4)
   with_tool(() => {
     expect run_command(
       "find {rule.canonical()} - -H {height} -n 20",
@@ -171,7 +171,7 @@ test "find's report matches the model's" (rule: rules.Rule, seed: u32, height: S
 }
 
 // These take 105 to 377 steps to settle, into laps of 4 to 252, and never a whole number of laps.
-test "find's report matches the model's on soups that fill the width" with scenarios {
+test "find's report matches the model's on pictures that fill the width" with scenarios {
   (spelling, height, seed) = each(
     ("B3/S23", 7, u32(44)),
     ("B36/S23", 5, u32(12)),
@@ -179,7 +179,7 @@ test "find's report matches the model's on soups that fill the width" with scena
     ("B3678/S34678", 10, u32(4)),
     ("B0123478/S01234678", 8, u32(45)),
   )
-  picture = model.soup(seed, height, 128)
+  picture = model.random_picture(seed, height, 128)
   report = plain_report(rules.parse(spelling), picture, 600)
 
   // A list that started at the wrong generation could only be noticed if its numbers differ.
@@ -199,7 +199,7 @@ test "what show prints matches the model" (
   height: MediumHeight,
   steps: FewSteps,
 ) with scenarios {
-  start = model.soup(seed, height, 128)
+  start = model.random_picture(seed, height, 128)
   var picture = copy start
   for _ in 0..steps { picture = model.next(rule.birth, rule.survival, picture) }
   title = "!{rule.canonical()}, generation {steps}, population {picture.join("").count("O")}"

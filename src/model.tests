@@ -44,8 +44,8 @@ pub fn find(birth: [Bool], survival: [Bool], start: Picture, limit: Int) -> Cycl
   none
 }
 
-// Random cells, which repeat across the grid after `tile_width` columns.
-pub fn soup(seed: u32, height: Int, tile_width: Int) -> Picture {
+// A whole grid of random cells, made of one tile that's copied every `tile_width` columns.
+pub fn random_picture(seed: u32, height: Int, tile_width: Int) -> Picture {
   var rng = random.new(seed), picture = List<Text>()
   for _ in 0..height {
     var tile = ""
@@ -60,7 +60,7 @@ pub fn soup(seed: u32, height: Int, tile_width: Int) -> Picture {
 }
 
 // The rows that `soup` should print.
-pub fn seeded_soup(seed: Int, width: Int, height: Int, density: Int) -> Picture {
+pub fn soup(seed: Int, width: Int, height: Int, density: Int) -> Picture {
   var state = u64(seed), picture = List<Text>()
   for _ in 0..height {
     var line = ""

@@ -36,7 +36,7 @@ test "a blank line is a dead row, unless no cells follow it" {
 type SmallHeight = Int where 1 <= it <= 8
 
 test "a picture of the whole grid stays where it is" (seed: u32, height: SmallHeight) {
-  picture = model.soup(seed, height, 128)
+  picture = model.random_picture(seed, height, 128)
   expect parse(picture.join("\n"), height) == model.grid_of(picture)
 }
 
@@ -69,7 +69,7 @@ test "the header's box is what gets centered" {
 }
 
 test "a grid reads back from its runs" (seed: u32, height: SmallHeight) {
-  picture = model.soup(seed, height, 128)
+  picture = model.random_picture(seed, height, 128)
   lines = picture.map(line => {
     line.bytes
       .chunks_by(cell => cell)

@@ -32,7 +32,7 @@ data Range { low: Rule, high: Rule }
 
 spec fn Range.has(self, rule: Rule) -> Bool { lies_between(@low, rule, @high) }
 
-pub spec fn has_no_repeats(list: [Rule]) -> Bool {
+pub spec fn has_no_duplicates(list: [Rule]) -> Bool {
   every i in 0..list.size, j in 0..i { list[i] != list[j] }
 }
 
@@ -49,7 +49,7 @@ pub fn parse(text: Str) -> List<Rule> {
     }
   }
 
-  claim if succeeds { has_no_repeats(result) }
+  claim if succeeds { has_no_duplicates(result) }
   claim if succeeds {
     every i in 1..result.size { result[i - 1].canonical() <= result[i].canonical() }
   }
@@ -74,13 +74,13 @@ fn parse_range(text: Str) -> Range {
   Range { low, high }
 }
 
-// This looks at each rule once, so ranges that overlap give no repeats and take no more memory.
+// This looks at each rule once, so ranges that overlap give no duplicates and take no more memory.
 fn rules_in(ranges: [Range]) -> List<Rule> {
   claim every rule: Rule {
     result.has(rule) == any range in ranges { range.has(rule) }
   }
 
-  claim has_no_repeats(result)
+  claim has_no_duplicates(result)
 
   var found = List<Rule>()
   for b in 0..set_count {

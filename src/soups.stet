@@ -1,4 +1,4 @@
-// Random pictures, which a seed, a size and a density always repeat.
+// Random pictures, which are always the same for a seed, a size and a density.
 import ./formats
 import ./patterns { Height }
 import ./rows { Row }

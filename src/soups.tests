@@ -14,8 +14,7 @@ test "a soup matches one that draws its cells in turn" (
   density: Density,
 ) {
   soup = Soup { seed, size: Dimensions { width, height }, density }
-  expect List.filled_by(height, y => soup.line(y))
-    == model.seeded_soup(seed, width, height, density)
+  expect List.filled_by(height, y => soup.line(y)) == model.soup(seed, width, height, density)
 }
 
 test "density 0 has no live cells, and density 100 no dead ones" (seed: Seed, y: Size) {

@@ -49,7 +49,7 @@ pub proof fn follows_the_rule(rule: Rule, grid: [Row], y: Int, x: Column) {
   prove (y - 1).floor_mod(grid.size) == up
   prove y.floor_mod(grid.size) == y
   prove (y + 1).floor_mod(grid.size) == down
-  tally_is_right(grid[up], grid[y], grid[down], x)
+  counts_are_right(grid[up], grid[y], grid[down], x)
 
   // The adders count the neighbors, and `next_row` looks that count up in the rule.
   prove count_neighbors(grid[up], grid[y], grid[down]).at(x) == live_neighbors(grid, y, x)
@@ -85,9 +85,9 @@ inline fn next_row(rule: Rule, above: Row, row: Row, below: Row) -> Row {
 }
 
 // A number from 0 to 8 for each column, with each binary digit in a row of its own.
-data Tally { ones: Row, twos: Row, fours: Row, eights: Row }
+data NeighborCounts { ones: Row, twos: Row, fours: Row, eights: Row }
 
-inline fn count_neighbors(above: Row, row: Row, below: Row) -> Tally {
+inline fn count_neighbors(above: Row, row: Row, below: Row) -> NeighborCounts {
   (above_ones, above_twos) = add(rows.shifted_right(above), above, rows.shifted_left(above))
   (beside_ones, beside_twos) = add(rows.shifted_right(row), rows.empty, rows.shifted_left(row))
   (below_ones, below_twos) = add(rows.shifted_right(below), below, rows.shifted_left(below))
@@ -96,7 +96,7 @@ inline fn count_neighbors(above: Row, row: Row, below: Row) -> Tally {
   (other_twos, other_fours) = add(above_twos, beside_twos, below_twos)
   (twos, carried_fours) = add(carried_twos, other_twos, rows.empty)
   (fours, eights) = add(carried_fours, other_fours, rows.empty)
-  Tally { ones, twos, fours, eights }
+  NeighborCounts { ones, twos, fours, eights }
 }
 
 // Adds three bits in each column, and returns the sum's low digit and its carry.
@@ -106,18 +106,18 @@ inline fn add(a: Row, b: Row, c: Row) -> (Row, Row) {
 }
 
 // The columns whose number is in the set.
-inline fn cells_with(set: rules.Counts, tally: Tally) -> Row {
+inline fn cells_with(set: rules.Counts, counts: NeighborCounts) -> Row {
   claim every x in 0..rows.width {
-    if tally.at(x) <= 8 { rows.is_alive(result, x) == set[tally.at(x)] }
+    if counts.at(x) <= 8 { rows.is_alive(result, x) == set[counts.at(x)] }
   }
 
-  zero_or_one = choose(tally.ones, filled(set[1]), filled(set[0]))
-  two_or_three = choose(tally.ones, filled(set[3]), filled(set[2]))
-  four_or_five = choose(tally.ones, filled(set[5]), filled(set[4]))
-  six_or_seven = choose(tally.ones, filled(set[7]), filled(set[6]))
-  below_four = choose(tally.twos, two_or_three, zero_or_one)
-  four_to_seven = choose(tally.twos, six_or_seven, four_or_five)
-  choose(tally.eights, filled(set[8]), choose(tally.fours, four_to_seven, below_four))
+  zero_or_one = choose(counts.ones, filled(set[1]), filled(set[0]))
+  two_or_three = choose(counts.ones, filled(set[3]), filled(set[2]))
+  four_or_five = choose(counts.ones, filled(set[5]), filled(set[4]))
+  six_or_seven = choose(counts.ones, filled(set[7]), filled(set[6]))
+  below_four = choose(counts.twos, two_or_three, zero_or_one)
+  four_to_seven = choose(counts.twos, six_or_seven, four_or_five)
+  choose(counts.eights, filled(set[8]), choose(counts.fours, four_to_seven, below_four))
 }
 
 // In each column, the cell of `if_set` where `mask` has a 1, and otherwise that of `if_clear`.
@@ -138,11 +138,11 @@ inline fn filled(is_alive: Bool) -> Row {
 
 spec fn bit(row: Row, x: Column) -> Int { Int(rows.is_alive(row, x)) }
 
-spec fn Tally.at(self, x: Column) -> Int {
+spec fn NeighborCounts.at(self, x: Column) -> Int {
   bit(@ones, x) + 2 * bit(@twos, x) + 4 * bit(@fours, x) + 8 * bit(@eights, x)
 }
 
-proof fn tally_is_right(above: Row, row: Row, below: Row, x: Column) {
+proof fn counts_are_right(above: Row, row: Row, below: Row, x: Column) {
   spec left = (x - 1).floor_mod(rows.width)
   spec right = (x + 1).floor_mod(rows.width)
   claim count_neighbors(above, row, below).at(x)

@@ -9,7 +9,7 @@ fn stepped(rule: Rule, picture: model.Picture) -> List<Row> {
 type Height = Int where 1 <= it <= 12
 
 test "a step matches the cell-by-cell model" (rule: Rule, seed: u32, height: Height) {
-  picture = model.soup(seed, height, 128)
+  picture = model.random_picture(seed, height, 128)
   expect stepped(rule, picture) == model.grid_of(model.next(rule.birth, rule.survival, picture))
 }
 
