@@ -23,6 +23,8 @@ fn shown_lines(line: Str) -> List<Text> {
 // Whether the ! that closes RLE on line `at` may be a note with more of the pattern below it, since
 // a picture's notes start with a !.
 fn may_be_note(lines: [Str], at: Size) -> Bool {
+  require at < lines.size
+
   lines[at].trim().starts_with("!") and not has_only_comments_below(lines, at)
 }
 
