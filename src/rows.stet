@@ -109,10 +109,6 @@ pub spec fn drawing(row: Row) -> [u8] {
 
 pub fn draw(row: Row) -> Text {
   claim result.bytes == drawing(row)
-  claim result.size == width
-  claim every column in 0..width {
-    result[column] == if is_alive(row, column) { 'O' } else { '.' }
-  }
 
   var line = ""
   for column in 0..width {

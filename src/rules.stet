@@ -25,6 +25,8 @@ pub spec fn rising_digits(counts: Counts) -> [u8] {
 
 fn digits_of(counts: Counts) -> Text {
   claim result.bytes == rising_digits(counts)
+
+  // These follow from the first, but without them `canonical_form_reads_back` takes a long search.
   claim every i in 1..result.size { result[i - 1] < result[i] }
   claim every byte in result.bytes { '0' <= byte <= '8' }
   claim every n in 0..9 { result.bytes.has(u8('0' + n)) == counts[n] }

@@ -89,6 +89,7 @@ fn Batch.grid(self, seed: Seed) -> Grid {
 // Only a soup's run has a seed, and only a run that repeated within its limit has a finding.
 pub data Run { seed: Seed?, finding: Finding? }
 
+// The reports' claims call this and `run_soup`, so only the claims here say what a run has to be.
 pub fn run_pattern(rule: Rule, grid: Grid, limit: Steps) -> Run {
   claim result.seed is none and result.finding == examine(World.new(rule, grid), limit)
 
