@@ -1,6 +1,7 @@
 import ./model
 import ./patterns
 import ./rules
+import ./samples { HeightUpTo3, glider }
 
 fn world_of(rule: Str, pattern: Str, height: Int) -> World {
   World.new(rules.parse(rule), patterns.parse(pattern, height))
@@ -21,7 +22,7 @@ test "well-known patterns of Life" {
     ("OOO\n.O.", 9, 2),
     ("OOOOOOOOOO", 2, 15),
     (diehard, 130, 1),
-    (".O.\n..O\nOOO", 0, 512),
+    (glider, 0, 512),
   )
   start = world_of("B3/S23", pattern, 32)
   expect pair(start, Int.max_value()) == (preperiod, period)
@@ -30,7 +31,7 @@ test "well-known patterns of Life" {
 }
 
 test "a glider is home when it has gone around both ways" {
-  expect pair(world_of("B3/S23", ".O.\n..O\nOOO", 7), 9999) == (0, 4 * 128 * 7)
+  expect pair(world_of("B3/S23", glider, 7), 9999) == (0, 4 * 128 * 7)
 }
 
 test "an empty grid flashes under a rule with B0" {
@@ -38,7 +39,6 @@ test "an empty grid flashes under a rule with B0" {
   expect pair(world_of("B0/S8", ".", 1), 9) == (1, 1)
 }
 
-type SmallHeight = Int where 1 <= it <= 3
 type SmallLimit = Int where 0 <= it <= 40
 type TileBits = Int where 1 <= it <= 3
 
@@ -46,7 +46,7 @@ type TileBits = Int where 1 <= it <= 3
 test "the search matches one that keeps every generation" (
   rule: Rule,
   seed: u32,
-  height: SmallHeight,
+  height: HeightUpTo3,
   tile_bits: TileBits,
   limit: SmallLimit,
 ) {
@@ -59,7 +59,7 @@ test "the search matches one that keeps every generation" (
 test "skipping laps ends where taking every step does" (
   rule: Rule,
   seed: u32,
-  height: SmallHeight,
+  height: HeightUpTo3,
   tile_bits: TileBits,
   steps: SmallLimit,
 ) {

@@ -1,12 +1,11 @@
 // These tests run the real main on a simulated machine.
 import server/scenarios { CommandResult, run_command, write_file }
 import ./model
+import ./samples { HeightUpTo3, HeightUpTo9, glider, glider_rle }
 import ./soups { Density, Seed }
 
-const glider: Str = ".O.\n..O\nOOO\n"
-
 fn with_tool(scene: fn()) {
-  scenarios.run(main, autostart: false, files: [("glider", glider)], scene)
+  scenarios.run(main, autostart: false, files: [("glider", "{glider}\n")], scene)
 }
 
 // What `show` prints, given the cells of each row from column 62 on.
@@ -31,7 +30,7 @@ test "show prints a generation of a file or of standard input" with scenarios {
   with_tool(() => {
     expect run_command("show b3s23 glider --height 5")
       == shown("B3/S23, generation 0, population 5", ["", ".O.", "..O", "OOO", ""])
-    expect run_command("show B3/S23 - -H 5 -g 4", input: glider)
+    expect run_command("show B3/S23 - -H 5 -g 4", input: "{glider}\n")
       == shown("B3/S23, generation 4, population 5", ["", "", "..O", "...O", ".OOO"])
   })
 }
@@ -69,8 +68,8 @@ test "a pattern isn't run without the cells below a line that starts with !" wit
   command = each("find B3/S23 -", "show B3/S23 -", "survey B3/S23 - -n 600 --tally")
   (pattern, line_number) = each(
     ("# period 9\n!soup 35, 6x5, density 40\n.OOO..\n....O.\n...OOO\nO.O..O\n...OOO\n", 2),
-    ("x = 3, y = 3\n! a glider\nbo$2bo$3o!\n", 2),
-    ("x = 3, y = 3\n! a glider\rbo$2bo$3o!\n", 2),
+    ("x = 3, y = 3\n! a glider\n{glider_rle}\n", 2),
+    ("x = 3, y = 3\n! a glider\r{glider_rle}\n", 2),
     ("#N Glider\nx = 3, y = 3\nbo$2bo$\n  !\n\n3o!\n", 4),
   )
   with_tool(() => {
@@ -148,8 +147,6 @@ test "on a grid of two rows, the other row counts as both above and below" with 
   })
 }
 
-type SmallHeight = Int where 1 <= it <= 3
-
 fn plain_report(rule: rules.Rule, start: model.Picture, limit: Int) -> Text {
   heading = "rule: {rule.canonical()}\ngrid: 128x{start.size}\n"
   cycle = model.find(rule.birth, rule.survival, start, limit)
@@ -159,7 +156,7 @@ fn plain_report(rule: rules.Rule, start: model.Picture, limit: Int) -> Text {
   "{heading}preperiod: {cycle.preperiod}\nperiod: {cycle.lap.size}\npopulation: {populations}\n"
 }
 
-test "find's report matches the model's" (rule: rules.Rule, seed: u32, height: SmallHeight)
+test "find's report matches the model's" (rule: rules.Rule, seed: u32, height: HeightUpTo3)
     with scenarios {
   picture = model.random_picture(seed, height, 4)
   with_tool(() => {
@@ -190,13 +187,12 @@ test "find's report matches the model's on pictures that fill the width" with sc
   })
 }
 
-type MediumHeight = Int where 1 <= it <= 9
 type FewSteps = Int where 0 <= it <= 12
 
 test "what show prints matches the model" (
   rule: rules.Rule,
   seed: u32,
-  height: MediumHeight,
+  height: HeightUpTo9,
   steps: FewSteps,
 ) with scenarios {
   start = model.random_picture(seed, height, 128)
@@ -236,7 +232,7 @@ test "show draws a glider that's crossing the corner where all four edges meet" 
   with_tool(() => {
     expect run_command(
       "show B3/S23 - -H 5 -g 1000000000000002555",
-      input: "#N Glider\nx = 128, y = 4\nbo$2bo$3o!\n",
+      input: "#N Glider\nx = 128, y = 4\n{glider_rle}\n",
     )
       == printed([
         "!B3/S23, generation 1000000000000002555, population 5",
@@ -519,7 +515,7 @@ test "a survey's rows say what find says" (
   rule: rules.Rule,
   last: Seed,
   width: soups.Width,
-  height: SmallHeight,
+  height: HeightUpTo3,
   density: Density,
   limit: FewSteps,
 ) with scenarios {
@@ -651,7 +647,7 @@ fn check_tally(arguments: Str, limit: Int) {
 test "a tally adds up the survey's rows" (
   rule: rules.Rule,
   last: Seed,
-  height: SmallHeight,
+  height: HeightUpTo3,
   density: Density,
 ) with scenarios {
   soup_options = "--seeds {max(last - 15, 0)}..{last} --size 4x1 --density {density}"

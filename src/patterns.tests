@@ -1,5 +1,6 @@
 import ./model
 import ./plain_reader
+import ./samples { HeightUpTo8, glider, glider_rle }
 
 fn picture_of(text: Str, height: Height) -> model.Picture {
   parse(text, height).map(row => rows.draw(row))
@@ -21,7 +22,7 @@ const blank: Text = ".".repeat(128)
 
 test "a picture is put in the middle" {
   text = each(
-    ".O.\n..O\nOOO\n",
+    "{glider}\n",
     "!Name: Glider\r\n.*  \r\n..*\r\n!\r\n***\r\n\r\n\r\n",
     "\u{feff}.O\n..O\nOOO",
   )
@@ -33,9 +34,7 @@ test "a blank line is a dead row, unless no cells follow it" {
   expect picture_of("\nO\n\nO\n\n", 4) == [blank, row_with(63, "O"), blank, row_with(63, "O")]
 }
 
-type SmallHeight = Int where 1 <= it <= 8
-
-test "a picture of the whole grid stays where it is" (seed: u32, height: SmallHeight) {
+test "a picture of the whole grid stays where it is" (seed: u32, height: HeightUpTo8) {
   picture = model.random_picture(seed, height, 128)
   expect parse(picture.join("\n"), height) == model.grid_of(picture)
 }
@@ -52,11 +51,11 @@ test "a picture with other symbols, or with no cells, is refused" {
 
 test "RLE gives the same grid as a picture" {
   text = each(
-    "bo$2bo$3o!",
+    glider_rle,
     "#N Glider\r\n\r\nx = 3, y = 3, rule = B36/S23:T8,8\r\nbob$2b\r\no$3o$! 9o\r\nmore words",
     "\u{feff}x=0,y=0\n 1b o $\n#C between runs\nbbo$ooo!",
   )
-  expect parse(text, 3) == parse(".O.\n..O\nOOO", 3)
+  expect parse(text, 3) == parse(glider, 3)
 }
 
 test "a count may skip rows, and be split by a line break" {
@@ -68,7 +67,7 @@ test "the header's box is what gets centered" {
   expect picture_of("x = 0, y = 0\n!", 1) == [blank]
 }
 
-test "a grid reads back from its runs" (seed: u32, height: SmallHeight) {
+test "a grid reads back from its runs" (seed: u32, height: HeightUpTo8) {
   picture = model.random_picture(seed, height, 128)
   lines = picture.map(line => {
     line.bytes
@@ -132,17 +131,17 @@ test "a header may have a rule in another program's notation" {
     ", rule = B3/S23:T128,64 \t",
     ", rule = R5,C0,M1,S34..58,B34..45,NM",
   )
-  expect parse("x = 3, y = 3{rest}\nbo$2bo$3o!", 3) == parse(".O.\n..O\nOOO", 3)
+  expect parse("x = 3, y = 3{rest}\n{glider_rle}", 3) == parse(glider, 3)
 }
 
 test "a comment that ends with a lone CR doesn't swallow the next row" {
-  expect failure_of(each("#N Glider\rbo$\n2bo$3o!", "!Glider\r.O.\n..O\nOOO"), 9)
+  expect failure_of(each("#N Glider\rbo$\n2bo$3o!", "!Glider\r{glider}"), 9)
     == refusal(:bad_line_end, 1)
   expect parse(each("#N Dot\r\r\no!", "!Dot\r\r\nO", "o! a\rdot"), 1) == parse("O", 1)
 }
 
 test "a comment that ends with a Unicode line separator doesn't swallow the next row" {
-  expect failure_of(each("#N Glider\u{2028}bo$\n2bo$3o!", "!Glider\u{2028}.O.\n..O\nOOO"), 9)
+  expect failure_of(each("#N Glider\u{2028}bo$\n2bo$3o!", "!Glider\u{2028}{glider}"), 9)
     == refusal(:bad_line_end, 1)
 }
 
@@ -169,7 +168,8 @@ fn plainly_read(text: Str, height: Height) -> List<Row>? {
   plain_reader.read(text, height).map(picture => model.grid_of(picture))
 }
 
-const samples: List<Text> = [
+// Well-formed patterns, for the tests below to damage.
+const intact: List<Text> = [
   "#C a\nx = 12, y = 3\n12o2$\nbo!",
   "x = 3, y = 3, rule = B3/S23\r\nbo$2bo$\r\n3o! a",
   "!a\n.O\n\n*O",
@@ -181,7 +181,7 @@ test "a damaged pattern is read as the plain reader reads it, or refused by both
   position: u8,
   byte: u8?,
 ) {
-  var bytes = copy samples[each(0..samples.size)].bytes
+  var bytes = copy intact[each(0..intact.size)].bytes
   index = Int(position) % bytes.size
   if byte is some(new) { bytes[index] = new } else { bytes.truncate(index) }
   text = bytes.utf8_lossy()
@@ -189,7 +189,7 @@ test "a damaged pattern is read as the plain reader reads it, or refused by both
 }
 
 test "so is one with any symbol dropped, added or changed" {
-  sample = samples[each(0..samples.size)]
+  sample = intact[each(0..intact.size)]
   for at in 0..sample.size {
     for symbol in [
       "", "0", "9", "b", "o", "$", "!", "#", "x", ",", "=", ".", "O", " ", "\r", "\n",
@@ -278,9 +278,7 @@ test "whichever way each line is broken, a pattern keeps all its cells or is ref
   }
 
   for text in texts {
-    if read_or_none(text, 3) is some(grid) {
-      expect (text, grid) == (text, parse(".O.\n..O\nOOO", 3))
-    }
+    if read_or_none(text, 3) is some(grid) { expect (text, grid) == (text, parse(glider, 3)) }
   }
 }
 
@@ -302,9 +300,7 @@ test "whatever notes come between its lines, a pattern keeps all its cells or is
     ending = line_breaks[Int(note.line_break) % line_breaks.size]
     lines.insert(Int(note.place) % (lines.size + 1), notes[Int(note.text) % notes.size] + ending)
     text = lines.join("")
-    if read_or_none(text, 3) is some(grid) {
-      expect (text, grid) == (text, parse(".O.\n..O\nOOO", 3))
-    }
+    if read_or_none(text, 3) is some(grid) { expect (text, grid) == (text, parse(glider, 3)) }
 
     expect (text, read_or_none(text, 3)) == (text, plainly_read(text, 3))
   }

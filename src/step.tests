@@ -1,4 +1,5 @@
 import ./model
+import ./samples { HeightUpTo12 }
 
 fn stepped(rule: Rule, picture: model.Picture) -> List<Row> {
   var next = List.filled(picture.size, u128.max_value)
@@ -6,9 +7,7 @@ fn stepped(rule: Rule, picture: model.Picture) -> List<Row> {
   next
 }
 
-type Height = Int where 1 <= it <= 12
-
-test "a step matches the cell-by-cell model" (rule: Rule, seed: u32, height: Height) {
+test "a step matches the cell-by-cell model" (rule: Rule, seed: u32, height: HeightUpTo12) {
   picture = model.random_picture(seed, height, 128)
   expect stepped(rule, picture) == model.grid_of(model.next(rule.birth, rule.survival, picture))
 }
