@@ -14,6 +14,16 @@ fn shown(title: Str, middle: [Str]) -> CommandResult {
   CommandResult { stdout: "!{title}\n" + lines.join("") }
 }
 
+fn printed(lines: [Text]) -> CommandResult { CommandResult { stdout: lines.join("\n") + "\n" } }
+
+// A survey's two tables, from rows that have a space for each tab.
+fn run_table(rows: [Text]) -> CommandResult { tabbed("rule seed preperiod period min max", rows) }
+fn tally_table(rows: [Text]) -> CommandResult { tabbed("rule outcome runs preperiod seed", rows) }
+
+fn tabbed(heading: Text, rows: [Text]) -> CommandResult {
+  printed(([heading] + rows).map(line => line.replace(" ", "\t")))
+}
+
 fn refusal(message: Str) -> CommandResult {
   CommandResult { exit_code: 2, stderr: "torus: {message}\n" }
 }
@@ -245,8 +255,6 @@ test "show draws a glider that's crossing the corner where all four edges meet" 
   })
 }
 
-fn printed(lines: [Str]) -> CommandResult { CommandResult { stdout: lines.join("\n") + "\n" } }
-
 test "soup prints a random picture" with scenarios {
   with_tool(() => {
     expect run_command("soup 7") == printed([
@@ -299,19 +307,13 @@ test "soup refuses numbers that are out of range" with scenarios {
   })
 }
 
-// A survey's table, from lines that have a space for each tab.
-fn tabbed(lines: [Str]) -> CommandResult {
-  CommandResult { stdout: printed(lines).stdout.replace(" ", "\t") }
-}
-
 test "survey runs each rule once on a pattern" with scenarios {
   with_tool(() => {
     expect run_command(
       "survey s32b63,B3/S2..B36/S23,b3s23,B3/S - --height 16 --max-steps 11",
       input: "OOO\n.O.\n",
     )
-      == tabbed([
-        "rule seed preperiod period min max",
+      == run_table([
         "B3/S - 3 1 0 0",
         "B3/S2 - 4 1 0 0",
         "B3/S23 - 9 2 12 12",
@@ -329,8 +331,7 @@ test "a survey's min and max cover the whole lap, and nothing before it" with sc
     ("B0/S", ".", "B0/S - 0 2 0 2048"),
   )
   with_tool(() => {
-    expect run_command("survey {rule} - -H 16 -n 17", input: pattern)
-      == tabbed(["rule seed preperiod period min max", row])
+    expect run_command("survey {rule} - -H 16 -n 17", input: pattern) == run_table([row])
   })
 }
 
@@ -383,24 +384,23 @@ test "a number with thousands separators isn't run as a list of seeds" with scen
 
 test "a zero may be a seed, or lead a list, the end of a range or another number" with scenarios {
   with_tool(() => {
-    expect run_command("survey B3/S23 --seeds 007,0,1..02,500 --size 5x5 -H 8 -n 100") == tabbed([
-      "rule seed preperiod period min max",
-      "B3/S23 7 13 1 7 7",
-      "B3/S23 0 3 2 3 3",
-      "B3/S23 1 - - - -",
-      "B3/S23 2 15 2 6 6",
-      "B3/S23 500 12 2 6 6",
-    ])
+    expect run_command("survey B3/S23 --seeds 007,0,1..02,500 --size 5x5 -H 8 -n 100")
+      == run_table([
+        "B3/S23 7 13 1 7 7",
+        "B3/S23 0 3 2 3 3",
+        "B3/S23 1 - - - -",
+        "B3/S23 2 15 2 6 6",
+        "B3/S23 500 12 2 6 6",
+      ])
 
     expect run_command("survey B3/S23 --seeds 7,0..00 --size 05x05 --density 050 -H 08 -n 0100")
-      == tabbed(["rule seed preperiod period min max", "B3/S23 7 13 1 7 7", "B3/S23 0 3 2 3 3"])
+      == run_table(["B3/S23 7 13 1 7 7", "B3/S23 0 3 2 3 3"])
   })
 }
 
 test "survey runs the soup of each seed" with scenarios {
   with_tool(() => {
-    expect run_command("survey B3/S23 --seeds 8..13 --size 5x5 -H 8 -n 60") == tabbed([
-      "rule seed preperiod period min max",
+    expect run_command("survey B3/S23 --seeds 8..13 --size 5x5 -H 8 -n 60") == run_table([
       "B3/S23 8 38 2 6 6",
       "B3/S23 9 31 6 8 14",
       "B3/S23 10 - - - -",
@@ -414,8 +414,7 @@ test "survey runs the soup of each seed" with scenarios {
 test "survey runs a list's seeds in the order in which they're written" with scenarios {
   with_tool(() => {
     expect run_command("survey B3/S23 --seeds 35,3,10..12 --size 6x5 --density 40 -H 8 -n 100")
-      == tabbed([
-        "rule seed preperiod period min max",
+      == run_table([
         "B3/S23 35 13 9 6 16",
         "B3/S23 3 - - - -",
         "B3/S23 10 55 2 6 8",
@@ -423,22 +422,21 @@ test "survey runs a list's seeds in the order in which they're written" with sce
         "B3/S23 12 45 1 10 10",
       ])
 
-    expect run_command("survey B36/S23,B3/S23 --seeds 12..13,8 --size 5x5 -H 8 -n 60") == tabbed([
-      "rule seed preperiod period min max",
-      "B3/S23 12 2 1 0 0",
-      "B3/S23 13 44 2 9 9",
-      "B3/S23 8 38 2 6 6",
-      "B36/S23 12 2 1 0 0",
-      "B36/S23 13 13 17 14 42",
-      "B36/S23 8 - - - -",
-    ])
+    expect run_command("survey B36/S23,B3/S23 --seeds 12..13,8 --size 5x5 -H 8 -n 60")
+      == run_table([
+        "B3/S23 12 2 1 0 0",
+        "B3/S23 13 44 2 9 9",
+        "B3/S23 8 38 2 6 6",
+        "B36/S23 12 2 1 0 0",
+        "B36/S23 13 13 17 14 42",
+        "B36/S23 8 - - - -",
+      ])
   })
 }
 
 test "a seed that's named twice is run only where it first comes" with scenarios {
   with_tool(() => {
-    expect run_command("survey B3/S23 --seeds 5,3..6,3 --size 5x5 -H 8 -n 100") == tabbed([
-      "rule seed preperiod period min max",
+    expect run_command("survey B3/S23 --seeds 5,3..6,3 --size 5x5 -H 8 -n 100") == run_table([
       "B3/S23 5 17 2 6 6",
       "B3/S23 3 61 1 4 4",
       "B3/S23 4 77 2 3 3",
@@ -452,8 +450,7 @@ test "a list can go on after the last seed" with scenarios {
     expect run_command(
       "survey B3/S23 --seeds 9223372036854775806..9223372036854775807,0 -H 16 -n 500"
     )
-      == tabbed([
-        "rule seed preperiod period min max",
+      == run_table([
         "B3/S23 9223372036854775806 115 1 16 16",
         "B3/S23 9223372036854775807 458 1 30 30",
         "B3/S23 0 353 1 24 24",
@@ -464,7 +461,7 @@ test "a list can go on after the last seed" with scenarios {
 test "a second list of seeds replaces the first" with scenarios {
   with_tool(() => {
     expect run_command("survey B3/S23 --seeds 9,10 --seeds 13,8 --size 5x5 -H 8 -n 60")
-      == tabbed(["rule seed preperiod period min max", "B3/S23 13 44 2 9 9", "B3/S23 8 38 2 6 6"])
+      == run_table(["B3/S23 13 44 2 9 9", "B3/S23 8 38 2 6 6"])
   })
 }
 
@@ -485,7 +482,7 @@ test "a list has the row that each seed has alone, once" (
       }
     }
 
-    expect run_command("{command} {list}") == printed(lines.map(line => line[..]))
+    expect run_command("{command} {list}") == printed(lines)
   })
 }
 
@@ -499,16 +496,16 @@ fn fields_from(report: CommandResult) -> Text {
 
 // Expects a survey to say what `find` says of each soup that `soup` prints.
 fn check_against_find(list: [Text], first: Seed, last: Seed, shape: Str, limits: Str) {
-  var lines: List<Text> = ["rule seed preperiod period min max"]
+  var rows = List<Text>()
   for rule in Set.of(list).keys().sorted() {
     for seed in first..=last {
       soup = run_command("soup {seed} {shape}").stdout
-      lines.push("{rule} {seed} {fields_from(run_command("find {rule} - {limits}", input: soup))}")
+      rows.push("{rule} {seed} {fields_from(run_command("find {rule} - {limits}", input: soup))}")
     }
   }
 
   expect run_command("survey {list.join(",")} --seeds {first}..{last} {shape} {limits}")
-    == tabbed(lines.map(line => line[..]))
+    == run_table(rows)
 }
 
 test "a survey's rows say what find says" (
@@ -540,8 +537,7 @@ test "a tally counts each rule's runs by their outcome" with scenarios {
     expect run_command(
       "survey B36/S23,B3/S23 --seeds 1..40 --size 6x5 --density 40 -H 8 -n 100 --tally"
     )
-      == tabbed([
-        "rule outcome runs preperiod seed",
+      == tally_table([
         "B3/S23 empty 14 73 39",
         "B3/S23 1 15 68 27",
         "B3/S23 2 6 97 16",
@@ -559,8 +555,7 @@ test "a list's tally counts each seed once, whatever their order" with scenarios
   list = each("21..40,1..20", "35,21..40,3,1..30,35")
   with_tool(() => {
     expect run_command("survey B3/S23 --seeds {list} --size 6x5 --density 40 -H 8 -n 100 --tally")
-      == tabbed([
-        "rule outcome runs preperiod seed",
+      == tally_table([
         "B3/S23 empty 14 73 39",
         "B3/S23 1 15 68 27",
         "B3/S23 2 6 97 16",
@@ -574,15 +569,14 @@ test "a tie in a tally goes to the lowest seed, wherever it comes in the list" w
   list = each("9,4..6,20", "4..6,20,9", "20,9,6,5,4")
   with_tool(() => {
     expect run_command("survey B3/S23,B0/S --seeds {list} --size 2x2 --density 0 -H 4 -n 1 --tally")
-      == tabbed(["rule outcome runs preperiod seed", "B0/S none 5 - 4", "B3/S23 empty 5 0 4"])
+      == tally_table(["B0/S none 5 - 4", "B3/S23 empty 5 0 4"])
   })
 }
 
 test "only a cycle that's just the empty grid is tallied as empty" with scenarios {
   with_tool(() => {
     expect run_command("survey B/S..B0/S8 --seeds 3..5 --size 2x2 --density 0 -H 4 -n 20 --tally")
-      == tabbed([
-        "rule outcome runs preperiod seed",
+      == tally_table([
         "B/S empty 3 0 3",
         "B/S8 empty 3 0 3",
         "B0/S 2 3 0 3",
@@ -594,27 +588,26 @@ test "only a cycle that's just the empty grid is tallied as empty" with scenario
 test "a pattern's tally has no seed" with scenarios {
   with_tool(() => {
     expect run_command("survey B3/S23,B36/S23,B3/S - -H 16 -n 11 --tally", input: "OOO\n.O.\n")
-      == tabbed([
-        "rule outcome runs preperiod seed",
+      == tally_table([
         "B3/S empty 1 3 -",
         "B3/S23 2 1 9 -",
         "B36/S23 none 1 - -",
       ])
 
-    expect run_command("survey B3/S..B3/S23 - -H 16 -n 10 --tally", input: "OOO\n.O.\n") == tabbed([
-      "rule outcome runs preperiod seed",
-      "B3/S empty 1 3 -",
-      "B3/S2 empty 1 4 -",
-      "B3/S23 none 1 - -",
-      "B3/S3 empty 1 3 -",
-    ])
+    expect run_command("survey B3/S..B3/S23 - -H 16 -n 10 --tally", input: "OOO\n.O.\n")
+      == tally_table([
+        "B3/S empty 1 3 -",
+        "B3/S2 empty 1 4 -",
+        "B3/S23 none 1 - -",
+        "B3/S3 empty 1 3 -",
+      ])
   })
 }
 
-// What a tally should say, worked out from the survey's own rows.
+// The rows that a tally should have, worked out from the survey's own rows.
 fn plain_tally(table_text: Str, limit: Int) -> List<Text> {
   runs = table_text.lines()[1..].map(line => line.split('\t').list())
-  var outcomes: List<Text> = ["empty"], lines: List<Text> = ["rule outcome runs preperiod seed"]
+  var outcomes: List<Text> = ["empty"], rows = List<Text>()
   for period in 1..=limit { outcomes.push("{period}") }
   outcomes.push("none")
   for rule in Set.of(runs.map(fields => "{fields[0]}")) {
@@ -622,12 +615,12 @@ fn plain_tally(table_text: Str, limit: Int) -> List<Text> {
       alike = runs.filter(fields => fields[0] == rule and plain_outcome(fields) == outcome)
       longest = alike.sorted_by(fields => (-(fields[2].to_int() else 0), fields[1].to_int() else 0))
       if longest.first() is some(fields) {
-        lines.push("{rule} {outcome} {alike.size} {fields[2]} {fields[1]}")
+        rows.push("{rule} {outcome} {alike.size} {fields[2]} {fields[1]}")
       }
     }
   }
 
-  lines
+  rows
 }
 
 fn plain_outcome(fields: [Str]) -> Text {
@@ -640,8 +633,8 @@ fn plain_outcome(fields: [Str]) -> Text {
 
 fn check_tally(arguments: Str, limit: Int) {
   command = "survey {arguments} -n {limit}"
-  lines = plain_tally(run_command(command).stdout, limit)
-  expect run_command("{command} --tally") == tabbed(lines.map(line => line[..]))
+  rows = plain_tally(run_command(command).stdout, limit)
+  expect run_command("{command} --tally") == tally_table(rows)
 }
 
 test "a tally adds up the survey's rows" (
