@@ -8,3 +8,6 @@ pub type HeightUpTo3 = Int where 1 <= it <= 3
 pub type HeightUpTo8 = Int where 1 <= it <= 8
 pub type HeightUpTo9 = Int where 1 <= it <= 9
 pub type HeightUpTo12 = Int where 1 <= it <= 12
+
+pub type FewSteps = Int where 0 <= it <= 12
+pub type LowSeed = Int where 0 <= it <= 9
