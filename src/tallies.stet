@@ -112,8 +112,6 @@ fn count_soups(edit groups: Groups, rule: Rule, batch: Batch, limit: Steps) {
       invariant done == before + soup_runs(rule, batch, range_list(range.first, seed), limit)
 
       run = surveys.run_soup(rule, batch, seed, limit)
-      prove soup_runs(rule, batch, range_list(range.first, seed + 1), limit)
-        == soup_runs(rule, batch, range_list(range.first, seed), limit) + [run]
       count_run(edit groups, run, proof_only(done))
       spec done = done + [run]
     }
