@@ -2,7 +2,7 @@
 part of patterns
 
 // Reads the run-length format, which has comments that start with a #, an optional header, and runs
-// such as 3o$2bo up to a closing !. What follows that isn't read, so the pattern is refused if the
+// such as 3o$2bo up to a closing !. No cells are read after that, so the pattern is refused if the
 // ! may have been meant as a note.
 fn read_rle(lines: [Str], grid_height: Height) -> Canvas {
   claim if formats.rle(lines) is some(pattern) and pattern.fits(grid_height) {
