@@ -14,28 +14,24 @@
 
 ## Other rules
 ### Running
-- The step limit counts generations of the pattern, and not the search's own work: with a limit of N, a cycle is reported exactly when preperiod + period <= N. `find` has no limit unless one is given.
 - A pattern that has only moved isn't a repeat. A glider repeats when it has gone around the torus and is back where it began.
 - On a grid of height 1 or 2, the row above is also the row below. Each of the eight directions is counted, so one cell can count more than once, as if the grid tiled the plane.
-- A rule has a B half and an S half, in either order and either case, with or without the slash. Digits may repeat, and a half may have none. The bare form 23/3 is refused, since programs disagree on which half comes first.
+- A rule has a B half and an S half, in either order and either case, with or without the slash. Its digits are from 0 to 8 and may come more than once, and a half may have none. The bare form 23/3 is refused, since programs disagree on which half comes first.
+- A rule's canonical form is `B`, the birth counts in rising order, `/S`, and the survival counts in rising order, each count once.
 - Rules with B0 run as written, so an empty grid fills.
-- `--height` is required. Only memory limits it, and a generation or a step limit may be up to 2^63 - 1.
+- `--height` is required. Only memory limits it, and a generation or a step limit may be up to 2^63 - 1. `find` has no limit unless one is given.
+- An option that's given twice takes its last value, and the first isn't checked.
 
 ### Patterns
 - A pattern that starts with `.`, `O`, `*` or `!` is a picture, and any other is RLE.
-- A pattern's lines end with LF or CR LF. A comment line with any other line break inside it is refused, since cells may follow that, unless RLE has already ended. Those are a lone CR, a vertical tab, a form feed, U+0085, U+2028 and U+2029.
-- In a picture, a line that starts with `!` is a comment, a short line ends in dead cells, and a blank line is a dead row unless no cells follow it. A picture with no cells at all is refused.
-- A picture isn't checked against the population in its first line, even if `show` printed it. It has no mark at its end, so one that's cut short is run as a smaller pattern, with no warning.
-- RLE needs its closing `!`, but no header. It has only two states, `b` and `o`. The rest of the `!` line is a comment.
-- If the closing `!` is the first thing on its line, spaces aside, every later line has to be blank or a `#` comment, or the file is refused. Spaces are ASCII ones, as elsewhere in RLE. Below any other closing `!`, everything is a comment.
-- On or below a closing `!` that starts its line, a lone CR or another of the line breaks above begins a later line. So `! a glider`, a CR and `bo$2bo$3o!` is refused, while a `#` comment may follow such a break.
-- Cells that are joined to the end of a comment are part of the comment, with no warning.
-- In RLE, a line that starts with `#` is a comment, and spaces may come between runs. A run's count is from 1 to 2^56, and a line break may split it. More than 2^56 row ends in all are refused, even if no cells follow them.
-- An RLE header has its line to itself, and has `x`, `y`, an optional `rule` and nothing else.
-- Any one word is taken for a header's rule, unless it may have cells joined to it. It's refused if it has a `$` or a `!`, ends in `b`, ends in an `o` that only digits and `b`s follow, or ends in a `b` and digits without being a rule such as `s23/b3`.
-- An RLE header's size needn't match its cells, since it may give a margin. So a count that's joined to a header is read as the header's own digits, with no warning: `rule = B3/S232` and then `o!` is one cell, and so is `x = 2, y = 12` and then `o!`.
-- A second pattern after RLE is a comment, so only the first is run, unless the first one's closing `!` starts its line, which refuses the file. Two pictures are run as one, the first above the second.
 - What's centered is the box of all the cells that a pattern writes, dead ones included, enlarged to an RLE header's size. That box has to fit the grid. An odd spare row or column goes below or to the right.
+- A pattern's lines end with LF or CR LF. A comment line with any other line break inside it is refused, since cells may follow that, unless RLE has already ended. Those are a lone CR, a vertical tab, a form feed, U+0085, U+2028 and U+2029.
+- On or below a closing `!` that starts its line, each of those breaks begins a later line. So `! a glider`, a CR and `bo$2bo$3o!` is refused, while a `#` comment may follow such a break.
+- In a picture, a short line ends in dead cells, and a blank line is a dead row unless no cells follow it. A picture with no cells at all is refused.
+- RLE needs its closing `!`, but no header. It has only two states, `b` and `o`. The rest of the `!` line is a comment.
+- In RLE, spaces may come between runs, and only ASCII ones count as spaces. A run's count is from 1 to 2^56, and a line break may split it. More than 2^56 row ends in all are refused, even if no cells follow them.
+- An RLE header has its line to itself, and has `x`, `y`, an optional `rule` and nothing else. Its size needn't match its cells, since it may give a margin.
+- Any one word is taken for a header's rule, unless it may have cells joined to it. It's refused if it has a `$` or a `!`, ends in `b`, ends in an `o` that only digits and `b`s follow, or ends in a `b` and digits without being a rule such as `s23/b3`.
 
 ### Soups
 - A seed is from 0 to 2^63 - 1, a soup's width from 1 to 128, and its density from 0 to 100. Its height is at least 1, and has no other limit in `soup`.
@@ -46,18 +42,14 @@
       z = (z xor (z >> 27)) * 0x94D049BB133111EB
       output = z xor (z >> 31)
 
-- The numbers in `--size` and `--seeds` are plain decimal digits, and the `x` is lower case.
+- The numbers in `--size` and `--seeds` are plain decimal digits, and the `x` is lower case. A zero may lead any of them, except at the start of an item after a comma.
 
 ### Surveys
-- A list of rules has no spaces and no blank items. One bad rule or one range with no rules in it refuses the whole list.
-- A list of seeds has no spaces and no blank items either, and one bad item refuses the whole list.
-- An item that follows a comma is refused if it begins with a 0 and then another digit. The message quotes the first such item, even if an earlier one is bad in another way, as in `5..1,000`. A zero may lead the first item, the upper end of a range, or any other option's number.
-- For each rule, a list's items are run in the order in which they're written, rising within a range. A seed that's named more than once is run only where it first comes, with no warning.
-- Where a tally's row gives the lowest seed, that's the lowest by number, wherever it comes in the list.
+- A list of rules or of seeds has no spaces and no blank items. One bad item, or one range with nothing in it, refuses the whole list.
+- If a list of seeds is refused for a leading zero, the message quotes the first such item, even if an earlier one is bad in another way, as in `5..1,000`.
 - Exactly one of PATTERN and `--seeds` is given. `--size` and `--density` are refused with a PATTERN, even at their default values.
-- An option that's given twice takes its last value, as in the other commands. So a second `--seeds` replaces the first, which isn't checked.
 - A soup that's taller than the grid is refused, even if its rows are dead.
-- Bad input is refused before anything is printed.
-- A run's row is written when the run ends, and a tally's rows when their rule's last run ends, even into a pipe or a file.
+- Rows come by rule, and then by seed. A tally's rows for a rule come in the order `empty`, rising periods, `none`, and an outcome that no run had has no row.
+- Rows aren't held back, even in a pipe or a file. A tally's are written when their rule's last run ends.
 - A cycle that only passes through the empty grid, as one may under B0, is tallied by its period and not as `empty`.
 - Memory grows with the number of items in a list of seeds and with a tally's rows, but not with the length of a range.

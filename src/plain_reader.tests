@@ -1,5 +1,5 @@
-// A slow, plain reader of patterns for the tests to compare with, written from NOTES.md. It turns
-// the text into rows of dots and O's, and only then looks at their size.
+// A slow, plain reader of patterns for the tests to compare with, written from README.md and
+// NOTES.md. It turns the text into rows of dots and O's, and only then looks at their size.
 import ./model { Picture }
 
 // Returns the whole grid, or none if the text has to be refused.

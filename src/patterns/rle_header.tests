@@ -71,7 +71,7 @@ test "RLE whose header loses its line break keeps all its cells, or is refused" 
   }
 }
 
-// Digits alone are left out, since they can't be told from the header's own. See NOTES.md.
+// Digits alone are left out, since they can't be told from the header's own. See README.md.
 test "whatever runs are joined to a header, it's refused" (rule: rules.Rule, drawn: List<Run>) {
   (birth, some(survival)) = rule.canonical().cut('/') else panic("a rule has a slash")
   spelling = each(
